@@ -1,0 +1,2 @@
+# idtrack
+A Stet package that scores an object tracker against reference paths.
