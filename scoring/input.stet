@@ -1,0 +1,86 @@
+// Checks what the caller gives for a frame, and measures which pairs could match.
+import ./assignment { Option, offers }
+
+// Why a frame was refused. The numbers are indexes in the lists that were passed.
+pub type FrameError =
+  | repeated_reference(Size)
+  | repeated_report(Size)
+  | invalid_distance(InvalidDistance)
+
+pub data InvalidDistance { reference: Size, report: Size, distance: F64 }
+
+FrameError is Shown {
+  fn text(self) -> Text {
+    match self {
+      :repeated_reference(index) => "reference {index} has the same id as an earlier one"
+      :repeated_report(index) => "report {index} has the same id as an earlier one"
+      :invalid_distance(pair) => "the distance from reference {pair.reference} to report "
+        + "{pair.report} is {pair.distance}, and has to be 0 or more"
+    }
+  }
+}
+
+// Returns the index of the first object whose id was listed before.
+pub fn find_repeat<Id: Key + Copy, Value>(objects: [(Id, Value)]) -> Size? {
+  claim if result is none { has_distinct_ids(objects) }
+  claim if result is some(index) {
+    index < objects.size and any earlier in 0..index { objects[earlier].0 == objects[index].0 }
+  }
+
+  var seen = Set<Id>()
+  for index, object in objects {
+    invariant has_distinct_ids(objects[..index])
+    invariant every earlier in 0..index { seen.has(objects[earlier].0) }
+    invariant every id in seen {
+      any earlier in 0..index { objects[earlier].0 == id }
+    }
+
+    if not seen.add(object.0) { return index }
+  }
+
+  none
+}
+
+// Lists the reports that are within the limit of each reference, with their distances.
+pub fn measure<ReferenceId, ReportId, Reference, Report, E>(
+  references: [(ReferenceId, Reference)],
+  reports: [(ReportId, Report)],
+  limit: F64,
+  distance: fn(Reference, Report) -> F64 fails E,
+) -> List<List<Option>> fails FrameError | E {
+  claim if succeeds { result.size == references.size }
+  claim if succeeds {
+    every nearby in result {
+      every option in nearby { option.cost <= limit }
+    }
+  }
+
+  var options = List<List<Option>>()
+  for row, reference in references {
+    var nearby = List<Option>()
+    for column, report in reports {
+      cost = distance(reference.1, report.1)
+
+      // A NaN would pass for a miss, and a negative distance for a match, with no sign of the bug.
+      if cost.is_nan() or cost < 0.0 {
+        fail FrameError.invalid_distance(InvalidDistance {
+          reference: row,
+          report: column,
+          distance: cost,
+        })
+      }
+
+      if cost <= limit and cost.is_finite() { nearby.push(Option { column, cost }) }
+    }
+
+    options.push(nearby)
+  }
+
+  options
+}
+
+pub spec fn has_distinct_ids<Id: Exact + Equal, Value: Exact>(objects: [(Id, Value)]) -> Bool {
+  every later in 0..objects.size {
+    every earlier in 0..later { objects[earlier].0 != objects[later].0 }
+  }
+}
