@@ -6,6 +6,7 @@
 pub module
 
 import ./scoring/assignment
+import ./scoring/frame { Frame, number_tracks }
 import ./scoring/input
 import ./scoring/matching { Matching }
 
@@ -32,6 +33,11 @@ pub data FrameResult<ReferenceId, ReportId> {
 // Scores one sequence of frames. Ids can be of any type that can be a Map's key.
 pub type Scorer<ReferenceId: Key + Copy + Owned, ReportId: Key + Copy + Owned> {
   pub readonly limit: F64,
+  // An id's position here is its track number, which is all that the scoring sees of it.
+  reference_ids: Set<ReferenceId> = Set(),
+  report_ids: Set<ReportId> = Set(),
+  // Two tracks that have matched stay paired until either of them matches another.
+  pairings: Matching = Matching.new(0, 0),
 }
 
 // A reference and a report can match if their distance is at most `limit`, which may be infinite.
@@ -61,12 +67,57 @@ pub fn Scorer.add_frame<ReferenceId, ReportId, Reference, Report, E>(
     every found in result.matches { found.distance <= @limit }
   }
 
+  // A match becomes a pairing, which lasts while neither side has a match, and is matched again
+  // whenever it's within the limit.
+  claim if succeeds {
+    every found in result.matches { @is_paired(found.reference, found.report) }
+  }
+
+  claim if succeeds {
+    every reference: ReferenceId {
+      every report: ReportId {
+        if (old self).is_paired(reference, report) and not @is_paired(reference, report) {
+          any found in result.matches { found.reference == reference or found.report == report }
+        }
+      }
+    }
+  }
+
+  claim if succeeds {
+    every reference in references {
+      every report in reports {
+        if (old self).is_paired(reference.0, report.0)
+            and input.is_within(distance(reference.1, report.1), @limit) {
+          any found in result.matches {
+            found.reference == reference.0 and found.report == report.0
+          }
+        }
+      }
+    }
+  }
+
   if input.find_repeat(references) is some(index) { fail FrameError.repeated_reference(index) }
   if input.find_repeat(reports) is some(index) { fail FrameError.repeated_report(index) }
   options = input.measure(references, reports, @limit, distance)
 
-  matching = assignment.solve(options, reports.size)
-  describe_frame(references, reports, options, matching)
+  numbered = Frame {
+    references: number_tracks(edit @reference_ids, references),
+    reports: number_tracks(edit @report_ids, reports),
+    options,
+  }
+
+  @pairings.grow_to(@reference_ids.size, @report_ids.size)
+  matching = numbered.match_objects(@pairings)
+  numbered.update_pairings(matching, edit @pairings)
+  describe_frame(references, reports, numbered.options, matching)
+}
+
+// Whether these two have matched, and neither has matched another since.
+pub fn Scorer.is_paired(self, reference: ReferenceId, report: ReportId) -> Bool {
+  @reference_ids.position(reference) is some(row)
+    and @report_ids.position(report) is some(column)
+    and @pairings.column_of.get(row) is some(some(partner))
+    and partner == column
 }
 
 fn describe_frame<ReferenceId: Key + Copy + Owned, ReportId: Key + Copy + Owned, Reference, Report>(
@@ -87,36 +138,52 @@ fn describe_frame<ReferenceId: Key + Copy + Owned, ReportId: Key + Copy + Owned,
     }
   }
 
-  var frame = FrameResult<ReferenceId, ReportId> { matches: [], misses: [], phantoms: [] }
+  claim every row, partner in matching.column_of {
+    if partner is some(column) {
+      any found in result.matches {
+        found.reference == references[row].0 and found.report == reports[column].0
+      }
+    }
+  }
+
+  var outcome = FrameResult<ReferenceId, ReportId> { matches: [], misses: [], phantoms: [] }
   for row, partner in matching.column_of {
-    invariant frame.matches.size == matching.column_of[..row].count(each => each is not none)
-    invariant frame.matches.size + frame.misses.size == row
-    invariant is_one_to_one(frame.matches)
-    invariant every found in frame.matches {
+    invariant outcome.matches.size == matching.column_of[..row].count(each => each is not none)
+    invariant outcome.matches.size + outcome.misses.size == row
+    invariant is_one_to_one(outcome.matches)
+    invariant every found in outcome.matches {
       any done in 0..row {
         describes(found, done, references, reports, options, matching)
       }
     }
 
+    invariant every done in 0..row {
+      if matching.column_of[done] is some(column) {
+        any found in outcome.matches {
+          found.reference == references[done].0 and found.report == reports[column].0
+        }
+      }
+    }
+
     if partner is some(column) {
-      frame.matches.push(Match {
+      outcome.matches.push(Match {
         reference: references[row].0,
         report: reports[column].0,
         distance: assignment.cost_of(options[row], column),
       })
     } else {
-      frame.misses.push(references[row].0)
+      outcome.misses.push(references[row].0)
     }
   }
 
   for column, partner in matching.row_of {
-    invariant frame.phantoms.size + matching.row_of[..column].count(each => each is not none)
+    invariant outcome.phantoms.size + matching.row_of[..column].count(each => each is not none)
       == column
 
-    if partner is none { frame.phantoms.push(reports[column].0) }
+    if partner is none { outcome.phantoms.push(reports[column].0) }
   }
 
-  frame
+  outcome
 }
 
 // Whether no reference id and no reported id is in two of the matches.

@@ -55,6 +55,14 @@ pub fn measure<ReferenceId, ReportId, Reference, Report, E>(
     }
   }
 
+  claim if succeeds {
+    every row, reference in references {
+      every column, report in reports {
+        if is_within(distance(reference.1, report.1), limit) { offers(result[row], column) }
+      }
+    }
+  }
+
   var options = List<List<Option>>()
   for row, reference in references {
     var nearby = List<Option>()
@@ -83,4 +91,8 @@ pub spec fn has_distinct_ids<Id: Exact + Equal, Value: Exact>(objects: [(Id, Val
   every later in 0..objects.size {
     every earlier in 0..later { objects[earlier].0 != objects[later].0 }
   }
+}
+
+pub spec fn is_within(distance: F64, limit: F64) -> Bool {
+  distance <= limit and distance < F64.infinity()
 }

@@ -25,6 +25,16 @@ pub fn Matching.new(rows: Size, columns: Size) -> Matching {
   Matching { column_of: List.filled(rows, none), row_of: List.filled(columns, none), size: 0 }
 }
 
+// Adds unpaired rows and columns until there are at least this many.
+pub fn Matching.grow_to(edit self, rows: Size, columns: Size) {
+  claim every row: Size {
+    every column: Size { @has_pair(row, column) == (old self).has_pair(row, column) }
+  }
+
+  @column_of.grow_to(rows, none)
+  @row_of.grow_to(columns, none)
+}
+
 // Pairs a row with a column. A former partner of either is left unpaired.
 pub fn Matching.pair(edit self, row: Size, column: Size) {
   require row < @column_of.size, column < @row_of.size
@@ -54,4 +64,8 @@ pub fn Matching.pair(edit self, row: Size, column: Size) {
 
 pub spec fn Matching.has_shape(self, rows: Int, columns: Int) -> Bool {
   @column_of.size == rows and @row_of.size == columns
+}
+
+pub spec fn Matching.has_pair(self, row: Int, column: Int) -> Bool {
+  0 <= row < @column_of.size and @column_of[row] is some(partner) and partner == column
 }

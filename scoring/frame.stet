@@ -1,0 +1,154 @@
+// A frame whose ids have been replaced by track numbers. Tracks are numbered in the order that they
+// first appear, so nothing that's decided from a Frame can depend on what the ids are.
+import ./assignment { Option, is_allowed, offers }
+import ./matching { Matching }
+
+pub data Frame {
+  // The track of each row, and of each column.
+  references: List<Size>,
+  reports: List<Size>,
+  // For each row, the columns that are within the limit.
+  options: List<List<Option>>,
+}
+
+// Returns each object's track number, which is its id's position in `known`. New ids are added.
+pub fn number_tracks<Id: Key + Copy + Owned, Value>(
+  edit known: Set<Id>,
+  objects: [(Id, Value)],
+) -> List<Size> {
+  claim result.size == objects.size
+  claim every index, object in objects { known.position(object.0) == result[index] }
+  claim every id in old known { known.position(id) == (old known).position(id) }
+
+  var tracks = List<Size>()
+  for index, object in objects {
+    invariant tracks.size == index
+    invariant every done in 0..index { known.position(objects[done].0) == tracks[done] }
+    invariant every id in old known { known.position(id) == (old known).position(id) }
+
+    known.add(object.0)
+    tracks.push(known.position(object.0) else panic("it was just added"))
+  }
+
+  tracks
+}
+
+// Matches rows with columns. `pairings` is between tracks, and each one that's within the limit is
+// kept. The objects that are left are assigned at least cost.
+pub fn Frame.match_objects(self, pairings: Matching) -> Matching {
+  proved require @is_valid()
+
+  claim result.has_shape(@references.size, @reports.size)
+  claim is_allowed(result, @options)
+  claim every row in 0..@references.size {
+    every column in 0..@reports.size {
+      if @is_carried(pairings, row, column) { result.column_of[row] == column }
+    }
+  }
+
+  carried = @carry(pairings)
+  open_options = List.filled_by(@options.size, row => {
+    if carried.column_of[row] is not none { return [] }
+    @options[row].filter(option => carried.row_of[option.column] is none)
+  })
+
+  var matching = assignment.solve(open_options, @reports.size)
+  for row, partner in carried.column_of {
+    invariant matching.has_shape(@references.size, @reports.size) and is_allowed(matching, @options)
+    invariant every done in 0..row {
+      if carried.column_of[done] is some(column) { matching.column_of[done] == column }
+    }
+
+    if partner is some(column) { matching.pair(row, column) }
+  }
+
+  matching
+}
+
+fn Frame.carry(self, pairings: Matching) -> Matching {
+  proved require @is_valid()
+
+  claim result.has_shape(@references.size, @reports.size)
+  claim is_allowed(result, @options)
+  claim every row in 0..@references.size {
+    every column in 0..@reports.size {
+      if @is_carried(pairings, row, column) { result.column_of[row] == column }
+    }
+  }
+
+  var carried = Matching.new(@references.size, @reports.size)
+  for row, reference in @references {
+    invariant carried.has_shape(@references.size, @reports.size) and is_allowed(carried, @options)
+    invariant every done in 0..row {
+      every column in 0..@reports.size {
+        if @is_carried(pairings, done, column) { carried.column_of[done] == column }
+      }
+    }
+
+    report = pairings.column_of[reference] else continue
+    if @options[row].first_where(option => @reports[option.column] == report) is some(option) {
+      carried.pair(row, option.column)
+    }
+  }
+
+  carried
+}
+
+// Makes each of this frame's matches a pairing. That ends any other pairing that its tracks had.
+pub fn Frame.update_pairings(self, matching: Matching, edit pairings: Matching) {
+  proved require @is_valid(), matching.has_shape(@references.size, @reports.size)
+
+  claim every row, partner in matching.column_of {
+    if partner is some(column) { pairings.has_pair(@references[row], @reports[column]) }
+  }
+
+  claim every reference, partner in old pairings.column_of {
+    if partner is some(report) and not @matches_either(matching, reference, report) {
+      pairings.has_pair(reference, report)
+    }
+  }
+
+  for row, partner in matching.column_of {
+    invariant every reference, before in old pairings.column_of {
+      if before is some(report) and not @matches_either(matching, reference, report) {
+        pairings.has_pair(reference, report)
+      }
+    }
+
+    invariant every done in 0..row {
+      if matching.column_of[done] is some(column) {
+        pairings.has_pair(@references[done], @reports[column])
+      }
+    }
+
+    if partner is some(column) { pairings.pair(@references[row], @reports[column]) }
+  }
+}
+
+pub spec fn Frame.is_valid(self) -> Bool {
+  @options.size == @references.size and are_distinct(@references) and are_distinct(@reports)
+}
+
+// Whether these two objects' tracks are paired, and the objects are within the limit.
+pub spec fn Frame.is_carried(self, pairings: Matching, row: Int, column: Int) -> Bool {
+  @references.get(row) is some(reference)
+    and @reports.get(column) is some(report)
+    and pairings.has_pair(reference, report)
+    and @options.get(row) is some(nearby)
+    and offers(nearby, column)
+}
+
+// Whether either of these tracks has a match in this frame.
+pub spec fn Frame.matches_either(self, matching: Matching, reference: Int, report: Int) -> Bool {
+  any row, partner in matching.column_of {
+    partner is some(column)
+      and (@references.get(row) is some(track) and track == reference
+        or @reports.get(column) is some(other) and other == report)
+  }
+}
+
+pub spec fn are_distinct(tracks: [Size]) -> Bool {
+  every later in 0..tracks.size {
+    every earlier in 0..later { tracks[earlier] != tracks[later] }
+  }
+}
