@@ -56,6 +56,12 @@ pub fn Scorer.add_frame<ReferenceId, ReportId, Reference, Report, E>(
   reports: [(ReportId, Report)],
   distance: fn(Reference, Report) -> F64 fails E,
 ) -> ignorable FrameResult<ReferenceId, ReportId> fails FrameError | E {
+  claim succeeds
+    == (input.has_distinct_ids(references)
+      and input.has_distinct_ids(reports)
+      and references.all(
+        reference => reports.all(report => distance(reference.1, report.1) >= 0.0)
+      ))
   claim if fails { identical(self, old self) }
   claim if succeeds {
     result.matches.size + result.misses.size == references.size
@@ -64,7 +70,15 @@ pub fn Scorer.add_frame<ReferenceId, ReportId, Reference, Report, E>(
 
   claim if succeeds { is_one_to_one(result.matches) }
   claim if succeeds {
-    every found in result.matches { found.distance <= @limit }
+    every found in result.matches {
+      found.distance <= @limit and any reference in references {
+        any report in reports {
+          found.reference == reference.0
+            and found.report == report.0
+            and identical(found.distance, distance(reference.1, report.1))
+        }
+      }
+    }
   }
 
   // A match becomes a pairing, which lasts while neither side has a match, and is matched again

@@ -49,9 +49,15 @@ pub fn measure<ReferenceId, ReportId, Reference, Report, E>(
   distance: fn(Reference, Report) -> F64 fails E,
 ) -> List<List<Option>> fails FrameError | E {
   claim if succeeds { result.size == references.size }
+  claim succeeds
+    == references.all(reference => reports.all(report => distance(reference.1, report.1) >= 0.0))
   claim if succeeds {
-    every nearby in result {
-      every option in nearby { option.cost <= limit }
+    every row, nearby in result {
+      every option in nearby {
+        option.column < reports.size
+          and identical(option.cost, distance(references[row].1, reports[option.column].1))
+          and is_within(option.cost, limit)
+      }
     }
   }
 
