@@ -7,9 +7,12 @@ pub module
 
 import ./scoring/assignment
 import ./scoring/frame { Frame, number_tracks }
+import ./scoring/history { History }
 import ./scoring/input
 import ./scoring/matching { Matching }
+import ./scoring/scores
 
+pub type Scores = scores.Scores
 pub type FrameError = input.FrameError
 pub type InvalidDistance = input.InvalidDistance
 
@@ -38,6 +41,7 @@ pub type Scorer<ReferenceId: Key + Copy + Owned, ReportId: Key + Copy + Owned> {
   report_ids: Set<ReportId> = Set(),
   // Two tracks that have matched stay paired until either of them matches another.
   pairings: Matching = Matching.new(0, 0),
+  history: History = History.new(),
 }
 
 // A reference and a report can match if their distance is at most `limit`, which may be infinite.
@@ -66,6 +70,12 @@ pub fn Scorer.add_frame<ReferenceId, ReportId, Reference, Report, E>(
   claim if succeeds {
     result.matches.size + result.misses.size == references.size
       and result.matches.size + result.phantoms.size == reports.size
+  }
+
+  claim if succeeds {
+    @scores().matches == (old self).scores().matches + result.matches.size
+      and @scores().references == (old self).scores().references + references.size
+      and @scores().reports == (old self).scores().reports + reports.size
   }
 
   claim if succeeds { is_one_to_one(result.matches) }
@@ -121,9 +131,20 @@ pub fn Scorer.add_frame<ReferenceId, ReportId, Reference, Report, E>(
   }
 
   @pairings.grow_to(@reference_ids.size, @report_ids.size)
+  @history.grow_to(@reference_ids.size)
+
   matching = numbered.match_objects(@pairings)
+  @history.record(numbered, matching)
   numbered.update_pairings(matching, edit @pairings)
   describe_frame(references, reports, numbered.options, matching)
+}
+
+// The totals for the frames so far.
+pub fn Scorer.scores(self) -> Scores {
+  claim result.matches + result.misses == result.references
+  claim result.matches + result.phantoms == result.reports
+
+  @history.scores
 }
 
 // Whether these two have matched, and neither has matched another since.
@@ -143,6 +164,7 @@ fn describe_frame<ReferenceId: Key + Copy + Owned, ReportId: Key + Copy + Owned,
   proved require matching.has_shape(references.size, reports.size)
   proved require input.has_distinct_ids(references), input.has_distinct_ids(reports)
 
+  claim result.matches.size == matching.size
   claim result.matches.size + result.misses.size == references.size
   claim result.matches.size + result.phantoms.size == reports.size
   claim is_one_to_one(result.matches)

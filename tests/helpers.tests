@@ -14,6 +14,13 @@ pub fn add(edit scorer: LineScorer, frame: Str) -> ignorable FrameResult<Text, I
   scorer.add_frame(objects(references), numbered, apart)
 }
 
+// A scorer with a limit of 1 that has been given these frames.
+pub fn scored(frames: [Str]) -> LineScorer {
+  var scorer = LineScorer.new(1.0)
+  for frame in frames { add(edit scorer, frame) }
+  scorer
+}
+
 fn objects(text: Str) -> List<(Text, F64)> {
   text.words().map(word => {
     (id, place) = word.cut('@')

@@ -1,0 +1,38 @@
+// The totals for a sequence of frames, and the usual ratios of them. A ratio is none when it would
+// divide by 0.
+
+pub data Scores {
+  frames: Size = 0,
+  // An object counts once for each frame that it's in.
+  references: Size = 0,
+  reports: Size = 0,
+  matches: Size = 0,
+  // References that had no match.
+  misses: Size = 0,
+  // Reports that had no match.
+  phantoms: Size = 0,
+  // Times that a reference matched a different report from the one that it last matched.
+  switches: Size = 0,
+  // Times that a reference was matched, then missed, and then matched again.
+  breaks: Size = 0,
+  // The sum of the matches' distances.
+  total_distance: F64 = 0.0,
+}
+
+// MOTA: 1 less the misses, phantoms and switches per reference. It can be negative.
+pub fn Scores.accuracy(self) -> F64? {
+  ratio(F64(@references - @misses - @phantoms - @switches), @references)
+}
+
+// MOTP: the mean distance of a match.
+pub fn Scores.mean_distance(self) -> F64? { ratio(@total_distance, @matches) }
+
+// The share of the reports that were matched.
+pub fn Scores.precision(self) -> F64? { ratio(F64(@matches), @reports) }
+
+// The share of the references that were matched.
+pub fn Scores.recall(self) -> F64? { ratio(F64(@matches), @references) }
+
+pub fn ratio(amount: F64, count: Int) -> F64? {
+  if count == 0 { none } else { amount / F64(count) }
+}
