@@ -11,8 +11,11 @@ import ./scoring/history { History }
 import ./scoring/input
 import ./scoring/matching { Matching }
 import ./scoring/scores
+import ./scoring/timeline
 
 pub type Scores = scores.Scores
+pub type Event<ReferenceId, ReportId> = timeline.Event<ReferenceId, ReportId>
+pub type EventKind<ReferenceId, ReportId> = timeline.EventKind<ReferenceId, ReportId>
 pub type FrameError = input.FrameError
 pub type InvalidDistance = input.InvalidDistance
 
@@ -145,6 +148,11 @@ pub fn Scorer.scores(self) -> Scores {
   claim result.matches + result.phantoms == result.reports
 
   @history.scores
+}
+
+// Everything that has gone wrong so far, in order of its first frame.
+pub fn Scorer.timeline(self) -> List<Event<ReferenceId, ReportId>> {
+  @history.timeline.with_ids(@reference_ids, @report_ids)
 }
 
 // Whether these two have matched, and neither has matched another since.

@@ -125,6 +125,22 @@ pub fn Frame.update_pairings(self, matching: Matching, edit pairings: Matching) 
   }
 }
 
+// For each column, the nearest row that's within the limit. The first one wins a tie.
+pub fn Frame.nearest_rows(self) -> List<Size?> {
+  var nearest: List<Size?> = List.filled(@reports.size, none)
+  var distances = List.filled(@reports.size, F64.infinity())
+  for row, nearby in @options {
+    for option in nearby {
+      if option.cost < distances[option.column] {
+        distances[option.column] = option.cost
+        nearest[option.column] = row
+      }
+    }
+  }
+
+  nearest
+}
+
 pub spec fn Frame.is_valid(self) -> Bool {
   @options.size == @references.size and are_distinct(@references) and are_distinct(@reports)
 }

@@ -1,8 +1,9 @@
-// Follows each track from one frame's matches to the next, and counts what went wrong.
+// Follows each track from one frame's matches to the next, and records what went wrong.
 import ./assignment { cost_of }
 import ./frame { Frame }
 import ./matching { Matching }
 import ./scores { Scores }
+import ./timeline { Timeline }
 
 type ReferenceTrack {
   // The report that it last matched, even if that has since moved on to another reference.
@@ -11,7 +12,11 @@ type ReferenceTrack {
   is_lost: Bool = false,
 }
 
-pub type History { pub readonly scores: Scores = Scores {}, references: List<ReferenceTrack> = [] }
+pub type History {
+  pub readonly scores: Scores = Scores {},
+  pub readonly timeline: Timeline = Timeline.new(),
+  references: List<ReferenceTrack> = [],
+}
   claim @scores.matches + @scores.misses == @scores.references
   claim @scores.matches + @scores.phantoms == @scores.reports
 
@@ -38,6 +43,8 @@ pub fn History.record(edit self, frame: Frame, matching: Matching) {
     }
   }
 
+  @record_phantoms(frame, matching)
+
   @scores.frames += 1
   @scores.references += frame.references.size
   @scores.reports += frame.reports.size
@@ -48,12 +55,36 @@ pub fn History.record(edit self, frame: Frame, matching: Matching) {
 
 fn History.record_match(edit self, reference: Size, report: Size) {
   track = @references[reference]
-  if track.is_lost { @scores.breaks += 1 }
-  if track.last_report is some(former) and former != report { @scores.switches += 1 }
+  if track.is_lost {
+    @scores.breaks += 1
+    @timeline.add(@scores.frames, :rejoined(reference))
+  }
+
+  if track.last_report is some(former) and former != report {
+    @scores.switches += 1
+    @timeline.add(@scores.frames, :switch(reference, former, report))
+  }
+
   @references[reference] = ReferenceTrack { last_report: report }
 }
 
 fn History.record_miss(edit self, reference: Size) {
   edit track = @references[reference]
   track.is_lost = track.last_report is not none
+  @timeline.add_lasting(@scores.frames, :gap(reference))
+}
+
+fn History.record_phantoms(edit self, frame: Frame, matching: Matching) {
+  for column, nearest in frame.nearest_rows() {
+    if matching.row_of[column] is not none { continue }
+    report = frame.reports[column]
+
+    // A reference within the limit has some other match, or it would have matched this report.
+    if nearest is some(row) {
+      @scores.duplicates += 1
+      @timeline.add_lasting(@scores.frames, :duplicate(report, frame.references[row]))
+    } else {
+      @timeline.add_lasting(@scores.frames, :phantom(report))
+    }
+  }
 }

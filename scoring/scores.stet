@@ -11,6 +11,8 @@ pub data Scores {
   misses: Size = 0,
   // Reports that had no match.
   phantoms: Size = 0,
+  // Those of the phantoms that were within the limit of a reference, which had another match.
+  duplicates: Size = 0,
   // Times that a reference matched a different report from the one that it last matched.
   switches: Size = 0,
   // Times that a reference was matched, then missed, and then matched again.

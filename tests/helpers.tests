@@ -32,3 +32,6 @@ fn objects(text: Str) -> List<(Text, F64)> {
 pub fn pairs(frame: FrameResult<Text, Int>) -> Text {
   frame.matches.map(found => "{found.reference}{found.report}").join(" ")
 }
+
+// The timeline of these frames, with a line for each event.
+pub fn story(frames: [Str]) -> List<Text> { scored(frames).timeline().map(event => "{event}") }
