@@ -11,6 +11,7 @@ import ./scoring/history { History }
 import ./scoring/input
 import ./scoring/matching { Matching }
 import ./scoring/scores
+import ./scoring/swaps { SwapFinder }
 import ./scoring/timeline
 
 pub type Scores = scores.Scores
@@ -44,6 +45,7 @@ pub type Scorer<ReferenceId: Key + Copy + Owned, ReportId: Key + Copy + Owned> {
   report_ids: Set<ReportId> = Set(),
   // Two tracks that have matched stay paired until either of them matches another.
   pairings: Matching = Matching.new(0, 0),
+  swap_finder: SwapFinder = SwapFinder.new(),
   history: History = History.new(),
 }
 
@@ -137,8 +139,9 @@ pub fn Scorer.add_frame<ReferenceId, ReportId, Reference, Report, E>(
   @history.grow_to(@reference_ids.size)
 
   matching = numbered.match_objects(@pairings)
-  @history.record(numbered, matching)
+  @swap_finder.note_takeovers(numbered, matching, @pairings)
   numbered.update_pairings(matching, edit @pairings)
+  @history.record(numbered, matching, @swap_finder.complete(numbered, @pairings))
   describe_frame(references, reports, numbered.options, matching)
 }
 

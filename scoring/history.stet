@@ -3,6 +3,7 @@ import ./assignment { cost_of }
 import ./frame { Frame }
 import ./matching { Matching }
 import ./scores { Scores }
+import ./swaps { Swap }
 import ./timeline { Timeline }
 
 type ReferenceTrack {
@@ -27,7 +28,7 @@ pub fn History.grow_to(edit self, references: Size) {
   @references.grow_to(references, ReferenceTrack {})
 }
 
-pub fn History.record(edit self, frame: Frame, matching: Matching) {
+pub fn History.record(edit self, frame: Frame, matching: Matching, swaps: [Swap]) {
   proved require matching.has_shape(frame.references.size, frame.reports.size)
 
   claim @scores.matches == old @scores.matches + matching.size
@@ -43,9 +44,14 @@ pub fn History.record(edit self, frame: Frame, matching: Matching) {
     }
   }
 
+  for swap in swaps {
+    @timeline.add(@scores.frames, :swap(swap.first, swap.second))
+  }
+
   @record_phantoms(frame, matching)
 
   @scores.frames += 1
+  @scores.swaps += swaps.size
   @scores.references += frame.references.size
   @scores.reports += frame.reports.size
   @scores.matches += matching.size

@@ -15,6 +15,8 @@ pub data Scores {
   duplicates: Size = 0,
   // Times that a reference matched a different report from the one that it last matched.
   switches: Size = 0,
+  // Times that two references exchanged their reports. Each is also two of the switches.
+  swaps: Size = 0,
   // Times that a reference was matched, then missed, and then matched again.
   breaks: Size = 0,
   // The sum of the matches' distances.

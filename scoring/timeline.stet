@@ -15,6 +15,8 @@ pub type EventKind<ReferenceId, ReportId> =
   | rejoined(ReferenceId)
   // The reference last matched the first report, and now matches the second.
   | switch(ReferenceId, ReportId, ReportId)
+  // The two references have exchanged their reports. This follows the second of their switches.
+  | swap(ReferenceId, ReferenceId)
   // The report had no match, and no reference was within the limit.
   | phantom(ReportId)
   // The report had no match because the references within the limit had others. This is the
@@ -27,6 +29,7 @@ Event<ReferenceId: Shown, ReportId: Shown> is Shown {
       :gap(reference) => "{reference} is missed"
       :rejoined(reference) => "{reference} is found again"
       :switch(reference, former, report) => "{reference} switches from {former} to {report}"
+      :swap(first, second) => "{first} and {second} have swapped"
       :phantom(report) => "{report} is a phantom"
       :duplicate(report, reference) => "{report} is a duplicate of {reference}"
     }
@@ -72,6 +75,7 @@ pub fn Timeline.with_ids<ReferenceId: Key + Copy + Owned, ReportId: Key + Copy +
       :switch(reference, former, report) => {
         :switch(references.key_at(reference), reports.key_at(former), reports.key_at(report))
       }
+      :swap(first, second) => :swap(references.key_at(first), references.key_at(second))
       :phantom(report) => :phantom(reports.key_at(report))
       :duplicate(report, reference) =>
         :duplicate(reports.key_at(report), references.key_at(reference))

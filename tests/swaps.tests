@@ -1,0 +1,50 @@
+import ./helpers { scored, story }
+
+const start = "a@0 b@5 | 1@0 2@5"
+const swapped = "a@0 b@5 | 2@0 1@5"
+
+fn swaps(frames: [Str]) -> Int { scored(frames).scores().swaps }
+
+test "an exchange is two switches and one swap" {
+  expect story([start, swapped, swapped]) == [
+    "frame 1: a switches from 1 to 2",
+    "frame 1: b switches from 2 to 1",
+    "frame 1: a and b have swapped",
+  ]
+
+  scores = scored([start, swapped, swapped]).scores()
+  expect scores.switches == 2 and scores.swaps == 1
+}
+
+test "exchanging back is another swap" { expect swaps([start, swapped, start]) == 2 }
+
+test "an exchange is noticed when one of the two is hidden during it" {
+  expect story([start, "a@0 b@5 | 2@0", "a@0 | 2@0", swapped]) == [
+    "frame 1: a switches from 1 to 2",
+    "frame 1: b is missed",
+    "frame 3: b is found again",
+    "frame 3: b switches from 2 to 1",
+    "frame 3: a and b have swapped",
+  ]
+}
+
+test "the two needn't ever be seen together with their new reports" {
+  expect swaps([start, "a@0 | 2@0", "b@5 | 1@5"]) == 1
+}
+
+test "three that pass their reports around haven't swapped" {
+  scores = scored(["a@0 b@5 c@9 | 1@0 2@5 3@9", "a@0 b@5 c@9 | 2@0 3@5 1@9"]).scores()
+  expect scores.switches == 3 and scores.swaps == 0
+}
+
+test "it isn't a swap if the loser gets some other report first" {
+  expect swaps([start, "a@0 b@5 | 2@0 3@5", swapped]) == 0
+}
+
+test "it isn't a swap if the taker has moved on" {
+  expect swaps([start, "a@0 | 2@0", "a@0 b@5 | 3@0 1@5"]) == 0
+}
+
+test "two exchanges in one frame are both counted" {
+  expect swaps(["a@0 b@3 c@6 d@9 | 1@0 2@3 3@6 4@9", "a@0 b@3 c@6 d@9 | 4@0 3@3 2@6 1@9"]) == 2
+}
