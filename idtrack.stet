@@ -13,10 +13,13 @@ import ./scoring/matching { Matching }
 import ./scoring/scores
 import ./scoring/swaps { SwapFinder }
 import ./scoring/timeline
+import ./scoring/whole_tracks { Overlaps }
 
 pub type Scores = scores.Scores
 pub type Event<ReferenceId, ReportId> = timeline.Event<ReferenceId, ReportId>
 pub type EventKind<ReferenceId, ReportId> = timeline.EventKind<ReferenceId, ReportId>
+pub type TrackPair<ReferenceId, ReportId> = whole_tracks.TrackPair<ReferenceId, ReportId>
+pub type TrackPairing<ReferenceId, ReportId> = whole_tracks.TrackPairing<ReferenceId, ReportId>
 pub type FrameError = input.FrameError
 pub type InvalidDistance = input.InvalidDistance
 
@@ -47,6 +50,7 @@ pub type Scorer<ReferenceId: Key + Copy + Owned, ReportId: Key + Copy + Owned> {
   pairings: Matching = Matching.new(0, 0),
   swap_finder: SwapFinder = SwapFinder.new(),
   history: History = History.new(),
+  overlaps: Overlaps = Overlaps.new(),
 }
 
 // A reference and a report can match if their distance is at most `limit`, which may be infinite.
@@ -137,11 +141,13 @@ pub fn Scorer.add_frame<ReferenceId, ReportId, Reference, Report, E>(
 
   @pairings.grow_to(@reference_ids.size, @report_ids.size)
   @history.grow_to(@reference_ids.size)
+  @overlaps.grow_to(@reference_ids.size)
 
   matching = numbered.match_objects(@pairings)
   @swap_finder.note_takeovers(numbered, matching, @pairings)
   numbered.update_pairings(matching, edit @pairings)
   @history.record(numbered, matching, @swap_finder.complete(numbered, @pairings))
+  @overlaps.record(numbered)
   describe_frame(references, reports, numbered.options, matching)
 }
 
@@ -156,6 +162,18 @@ pub fn Scorer.scores(self) -> Scores {
 // Everything that has gone wrong so far, in order of its first frame.
 pub fn Scorer.timeline(self) -> List<Event<ReferenceId, ReportId>> {
   @history.timeline.with_ids(@reference_ids, @report_ids)
+}
+
+// Finds the one-to-one pairing of whole tracks that shares the most frames. Each call solves that
+// afresh, so make it after the last frame, or when you need it.
+pub fn Scorer.pair_tracks(self) -> TrackPairing<ReferenceId, ReportId> {
+  claim whole_tracks.is_one_to_one(result.pairs)
+
+  TrackPairing {
+    pairs: @overlaps.best_pairs(@reference_ids, @report_ids),
+    references: @scores().references,
+    reports: @scores().reports,
+  }
 }
 
 // Whether these two have matched, and neither has matched another since.

@@ -7,6 +7,12 @@ import ./matching { Matching }
 // A column that a row may have. The cost has to be finite.
 pub data Option { column: Size, cost: F64 }
 
+pub type Goal =
+  // Pair as many rows as possible, and among the ways to do that, have the least total cost.
+  | most_pairs
+  // Have the least total cost, with any number of pairs. Only a negative cost is worth pairing.
+  | least_cost
+
 // Costs are scaled by 2^-64, which is exact, so that sums of the largest floats stay finite.
 const headroom = 1.0 / 4_294_967_296.0 / 4_294_967_296.0
 
@@ -52,16 +58,18 @@ type Search {
   best_move: Move? = none,
 }
 
-// Pairs as many rows as possible, and among the ways to do that, has the least total cost.
 // `options` has a list for each row, which names no column twice. Ties depend only on the order of
 // the rows and their options.
-pub fn solve(options: [List<Option>], columns: Size) -> Matching {
+pub fn solve(options: [List<Option>], columns: Size, goal: Goal) -> Matching {
   claim result.has_shape(options.size, columns)
   claim is_allowed(result, options)
 
   var matching = Matching.new(options.size, columns)
   var search = Search {
-    penalty: Cost { left_out: 1 },
+    penalty: match goal {
+      :most_pairs => Cost { left_out: 1 }
+      :least_cost => Cost {}
+    },
     prices: List.filled(columns, Cost {}),
     routes: List.filled(columns, none),
   }

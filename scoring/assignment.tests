@@ -47,43 +47,55 @@ fn all_outcomes(costs: [List<F64?>], taken: [Int]) -> List<(Int, F64)> {
 
 test "the cheapest single pair gives way to a cheaper total" {
   costs: List<List<F64?>> = [[1.0, 2.0], [2.0, 9.0]]
-  expect solve(options_of(costs), 2).column_of == [some(1), some(0)]
+  expect solve(options_of(costs), 2, :most_pairs).column_of == [some(1), some(0)]
 }
 
 test "one more pair is worth any cost" {
   costs: List<List<F64?>> = [[0.0, 1e300], [1e300, none]]
-  expect solve(options_of(costs), 2).column_of == [some(1), some(0)]
+  expect solve(options_of(costs), 2, :most_pairs).column_of == [some(1), some(0)]
 }
 
 test "a later row pushes out a dearer one, but not an equal one" {
-  expect solve(options_of([[2.0], [1.0]]), 1).column_of == [none, some(0)]
-  expect solve(options_of([[1.0], [1.0]]), 1).column_of == [some(0), none]
+  expect solve(options_of([[2.0], [1.0]]), 1, :most_pairs).column_of == [none, some(0)]
+  expect solve(options_of([[1.0], [1.0]]), 1, :most_pairs).column_of == [some(0), none]
 }
 
 test "costs whose sums would overflow are still compared" {
   top = F64.max_value()
   costs: List<List<F64?>> = [[top * 0.9, top * 0.95], [top * 0.9, top]]
-  expect solve(options_of(costs), 2).column_of == [some(1), some(0)]
+  expect solve(options_of(costs), 2, :most_pairs).column_of == [some(1), some(0)]
 }
 
 test "a huge cost elsewhere doesn't hide a small difference" {
   costs: List<List<F64?>> = [[1e300, 1e300, 1e300], [none, 1e-9, 2e-9], [none, 2e-9, 9e-9]]
-  expect solve(options_of(costs), 3).column_of == [some(0), some(2), some(1)]
+  expect solve(options_of(costs), 3, :most_pairs).column_of == [some(0), some(2), some(1)]
 }
 
 type Side = Int where 0 <= it <= 5
 
 test "it agrees with trying every matching" (seed: u64, rows: Side, columns: Side) {
   costs = random_table(seed, rows, columns, each(3, 100))
-  matching = solve(options_of(costs), columns)
+  matching = solve(options_of(costs), columns, :most_pairs)
   best = all_outcomes(costs, []).min_by(((size, total)) => (-size, total))
   expect best == (matching.size, total_cost(costs, matching))
+}
+
+test "with any number of pairs, it agrees with trying every matching" (
+  seed: u64,
+  rows: Side,
+  columns: Side,
+) {
+  costs = random_table(seed, rows, columns, each(4, 100))
+    .map(row => row.map(cell => cell.map(cost => 1.0 - cost)))
+  matching = solve(options_of(costs), columns, :least_cost)
+  best = all_outcomes(costs, []).min_by(((_, total)) => total)
+  expect best?.1 == total_cost(costs, matching)
 }
 
 test "it agrees with the graph library on tables too large to try in full" (seed: u64) {
   (rows, columns) = each((25, 25), (15, 30), (30, 15))
   costs = random_table(seed, rows, columns, 1000)
-  matching = solve(options_of(costs), columns)
+  matching = solve(options_of(costs), columns, :most_pairs)
 
   // The library has to pair all that it can, so a forbidden pair costs more than all the others.
   forbidden = 1_000_000
@@ -100,8 +112,8 @@ test "it agrees with the graph library on tables too large to try in full" (seed
 test "costs that round give the least total to within rounding" (seed: u64) {
   whole = random_table(seed, 20, 20, 8)
   tenths = whole.map(row => row.map(cell => cell.map(cost => cost * 0.1 + 0.7)))
-  exact = solve(options_of(whole), 20)
-  rounded = solve(options_of(tenths), 20)
+  exact = solve(options_of(whole), 20, :most_pairs)
+  rounded = solve(options_of(tenths), 20, :most_pairs)
   expect rounded.size == exact.size
   expect total_cost(whole, rounded) == total_cost(whole, exact)
 }

@@ -52,7 +52,7 @@ pub fn Frame.match_objects(self, pairings: Matching) -> Matching {
     @options[row].filter(option => carried.row_of[option.column] is none)
   })
 
-  var matching = assignment.solve(open_options, @reports.size)
+  var matching = assignment.solve(open_options, @reports.size, :most_pairs)
   for row, partner in carried.column_of {
     invariant matching.has_shape(@references.size, @reports.size) and is_allowed(matching, @options)
     invariant every done in 0..row {

@@ -1,0 +1,93 @@
+// Pairs whole reference tracks with whole reported tracks, as in the IDF1 measure of Ristani and
+// others. Two tracks share each frame in which they're within the limit, whether or not they were
+// matched in it.
+import ./assignment { Option }
+import ./frame { Frame }
+import ./scores { ratio }
+
+pub data TrackPair<ReferenceId, ReportId> {
+  reference: ReferenceId,
+  report: ReportId,
+  shared_frames: Size,
+}
+
+pub data TrackPairing<ReferenceId, ReportId> {
+  // In the order that the references first appeared. Tracks that share no frame are never paired.
+  pairs: List<TrackPair<ReferenceId, ReportId>>,
+  // The numbers of objects in all the frames, as in Scores.
+  references: Size,
+  reports: Size,
+}
+
+// IDTP: how often a reference was within the limit of the report that it's paired with.
+pub fn TrackPairing.shared_frames(self) -> Int { @pairs.sum(pair => Int(pair.shared_frames)) }
+
+// IDP: the share of the reports that had the right identity.
+pub fn TrackPairing.precision(self) -> F64? { ratio(F64(@shared_frames()), @reports) }
+
+// IDR: the share of the references that were given the right identity.
+pub fn TrackPairing.recall(self) -> F64? { ratio(F64(@shared_frames()), @references) }
+
+// IDF1: the harmonic mean of those two.
+pub fn TrackPairing.f1(self) -> F64? { ratio(2.0 * F64(@shared_frames()), @references + @reports) }
+
+// For each reference track, the number of frames that it shares with each reported track.
+pub type Overlaps { shared: List<Map<Size, Int>> = [] }
+
+pub fn Overlaps.new() -> Overlaps { Overlaps {} }
+
+// Makes room for this many reference tracks.
+pub fn Overlaps.grow_to(edit self, references: Size) { @shared.grow_to(references, Map()) }
+
+pub fn Overlaps.record(edit self, frame: Frame) {
+  for row, nearby in frame.options {
+    edit counts = @shared[frame.references[row]]
+    for option in nearby { counts.increment(frame.reports[option.column]) }
+  }
+}
+
+// The pairs that share the most frames in all. The sets give each track number's id.
+pub fn Overlaps.best_pairs<ReferenceId: Key + Copy + Owned, ReportId: Key + Copy + Owned>(
+  self,
+  references: Set<ReferenceId>,
+  reports: Set<ReportId>,
+) -> List<TrackPair<ReferenceId, ReportId>> {
+  claim is_one_to_one(result)
+
+  // Each shared frame is a gain, and so a negative cost.
+  options =
+    @shared.map(counts => counts.map((column, frames) => Option { column, cost: -F64(frames) }))
+  matching = assignment.solve(options, reports.size, :least_cost)
+
+  var pairs = List<TrackPair<ReferenceId, ReportId>>()
+  for row, partner in matching.column_of {
+    invariant is_one_to_one(pairs)
+    invariant every pair in pairs {
+      references.position(pair.reference) is some(done)
+        and done < row
+        and reports.position(pair.report) is some(column)
+        and matching.has_pair(done, column)
+    }
+
+    column = partner else continue
+    pairs.push(TrackPair {
+      reference: references.key_at(row),
+      report: reports.key_at(column),
+      shared_frames: @shared[row][column],
+    })
+  }
+
+  pairs
+}
+
+// Whether no track is in two of the pairs.
+pub spec fn is_one_to_one<ReferenceId: Equal, ReportId: Equal>(
+  pairs: [TrackPair<ReferenceId, ReportId>],
+) -> Bool {
+  every later in 0..pairs.size {
+    every earlier in 0..later {
+      pairs[earlier].reference != pairs[later].reference
+        and pairs[earlier].report != pairs[later].report
+    }
+  }
+}

@@ -1,0 +1,35 @@
+import ./helpers { scored }
+
+// The pairs and the frames that they share, as in "a1:3 b2:1".
+fn best_pairs(frames: [Str]) -> Text {
+  pairs = scored(frames).pair_tracks().pairs
+  pairs.map(pair => "{pair.reference}{pair.report}:{pair.shared_frames}").join(" ")
+}
+
+test "a reference is paired with the report that followed it longest" {
+  frames = ["a@0 | 1@0", "a@0 | 2@0", "a@0 | 2@0 9@50", "a@0 | 2@0"]
+  expect best_pairs(frames) == "a2:3"
+
+  pairing = scored(frames).pair_tracks()
+  expect pairing.shared_frames() == 3
+  expect pairing.precision() == 0.6 and pairing.recall() == 0.75 and pairing.f1() == 6.0 / 9.0
+}
+
+test "the longest overlap gives way to a larger total" {
+  crossed = "a@0 b@5 | 2@0 1@5"
+  expect best_pairs(["a@0 | 1@0", "a@0 | 1@0", "a@0 | 1@0", crossed, crossed]) == "a2:2 b1:2"
+}
+
+test "one long pair beats two short ones" {
+  expect best_pairs(["a@0 | 1@0", "a@0 | 1@0", "a@0 | 1@0", "a@0 b@5 | 2@0 1@5"]) == "a1:3"
+}
+
+test "frames are shared by being within the limit, even without a match" {
+  expect best_pairs(["a@0 | 1@0", "a@0 | 1@0 2@1", "a@0 | 2@1", "a@0 | 2@1"]) == "a2:3"
+}
+
+test "tracks that never meet aren't paired" {
+  expect best_pairs(["a@0 | 1@9"]) == ""
+  expect scored(["a@0 | 1@9"]).pair_tracks().f1() == 0.0
+  expect scored([]).pair_tracks().f1() is none
+}
