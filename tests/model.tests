@@ -1,0 +1,227 @@
+// Compares the scorer with a slow reading of the rules, on small and crowded sequences. Ties leave
+// a choice of matches, so the model judges each frame's matches, and then works out all the rest
+// from the log of them.
+import idtrack { Event, EventKind, FrameResult, Scorer, Scores }
+import random
+import ./helpers { apart }
+
+type Objects = List<(Int, F64)>
+type Pair = (Int, Int)
+data Shot { references: Objects, reports: Objects }
+
+const limit = 1.0
+const reference_ids: List<Int> = [0, 1, 2]
+const report_ids: List<Int> = [10, 11, 12, 13]
+
+// The places are few and exact, so that there are many ties, and distances right at the limit.
+fn random_shots(seed: u64) -> List<Shot> {
+  var rng = random.new(seed)
+  places = 3 + rng.below(10)
+  List.filled_by(20, _ => Shot {
+    references: random_objects(edit rng, reference_ids, places),
+    reports: random_objects(edit rng, report_ids, places),
+  })
+}
+
+fn random_objects(edit rng: random.Rng, ids: [Int], places: Int) -> Objects {
+  var objects = ids.filter(_ => rng.below(5) > 0).map(id => (id, F64(rng.below(places)) / 2.0))
+  rng.shuffle(edit objects)
+  objects
+}
+
+// The distance of a pair, if both are in the frame and they're within the limit.
+fn Shot.reach(self, pair: Pair) -> F64? {
+  reference = try @references.first_where(object => object.0 == pair.0)
+  report = try @reports.first_where(object => object.0 == pair.1)
+  distance = apart(reference.1, report.1)
+  if distance <= limit { distance } else { none }
+}
+
+fn Shot.cost(self, pairs: [Pair]) -> F64 {
+  var total = 0.0
+  for pair in pairs { total += @reach(pair) else panic("beyond the limit") }
+  total
+}
+
+// Every one-to-one list of pairs, each in the order of `references`.
+fn all_pairings(references: [Int], reports: [Int]) -> List<List<Pair>> {
+  last = references.last() else return [[]]
+  all_pairings(references[..references.size - 1], reports).flat_map(pairs => {
+    free = reports.filter(report => pairs.all(pair => pair.1 != report))
+    free.map(report => pairs + [(last, report)]) + [pairs]
+  })
+}
+
+// The latest frame in the log in which a reference had a match, and its report there.
+fn last_match(log: [List<Pair>], reference: Int) -> (Int, Int)? {
+  for frame, pairs in reverse log {
+    if pairs.first_where(pair => pair.0 == reference) is some(pair) { return (frame, pair.1) }
+  }
+
+  none
+}
+
+fn stands(log: [List<Pair>], pair: Pair) -> Bool {
+  latest = log.last_where(pairs => pairs.any(other => other.0 == pair.0 or other.1 == pair.1))
+  latest is some(pairs) and pairs.has(pair)
+}
+
+fn expect_best_matches(shot: Shot, log: [List<Pair>], matched: List<Pair>) {
+  possible = all_pairings(shot.references.map(object => object.0), report_ids)
+    .filter(pairs => pairs.all(pair => shot.reach(pair) is not none))
+
+  carried = possible.flat_map(pairs => pairs).filter(pair => stands(log, pair))
+  allowed = possible.filter(pairs => carried.all(pair => pairs.has(pair)))
+  expect allowed.has(matched)
+  expect allowed.all(
+    pairs => (-matched.size, shot.cost(matched)) <= (-pairs.size, shot.cost(pairs))
+  )
+}
+
+// Whether `loser`'s match in the log's last frame completes an exchange that `taker` began.
+fn completes_swap(log: [List<Pair>], loser: Int, taker: Int) -> Bool {
+  now = log.size - 1
+  (then, taken) = last_match(log[..now], loser) else return false
+  (frame, given_up) = last_match(log, loser) else return false
+  frame == now and loser != taker and stands(log, (taker, taken)) and any at in then + 1..now + 1 {
+    log[at].has((taker, taken))
+      and stands(log[..at], (loser, taken))
+      and stands(log[..at], (taker, given_up))
+  }
+}
+
+// The events of the last frame in the log, one frame long. A swap has its lower id first.
+fn model_events(shots: [Shot], log: [List<Pair>]) -> List<EventKind<Int, Int>> {
+  now = log.size - 1
+  shot = shots[now]
+  var kinds = List<EventKind<Int, Int>>()
+  for (reference, _) in shot.references {
+    if not log[now].any(pair => pair.0 == reference) { kinds.push(:gap(reference)) }
+  }
+
+  for (reference, report) in log[now] {
+    (then, former) = last_match(log[..now], reference) else continue
+    if former != report { kinds.push(:switch(reference, former, report)) }
+    if shots[then + 1..now].any(since => since.references.any(object => object.0 == reference)) {
+      kinds.push(:rejoined(reference))
+    }
+  }
+
+  for a in reference_ids {
+    for b in reference_ids {
+      if a < b and (completes_swap(log, a, b) or completes_swap(log, b, a)) {
+        kinds.push(:swap(a, b))
+      }
+    }
+  }
+
+  for (report, place) in shot.reports {
+    if log[now].any(pair => pair.1 == report) { continue }
+    nearest = shot.references.min_by(object => apart(object.1, place))
+    if nearest is some(object) and apart(object.1, place) <= limit {
+      kinds.push(:duplicate(report, object.0))
+    } else {
+      kinds.push(:phantom(report))
+    }
+  }
+
+  kinds
+}
+
+fn events_in(timeline: [Event<Int, Int>], frame: Int) -> List<EventKind<Int, Int>> {
+  timeline.filter(event => event.first_frame <= frame <= event.last_frame).map(event => {
+    if event.kind is :swap(a, b) { :swap(min(a, b), max(a, b)) } else { event.kind }
+  })
+}
+
+fn pairs_of(frame: FrameResult<Int, Int>) -> List<Pair> {
+  frame.matches.map(found => (found.reference, found.report))
+}
+
+test "the matches, timeline and scores agree with the model" (seed: u64) {
+  shots = random_shots(seed)
+  var scorer = Scorer<Int, Int>.new(limit), log = List<List<Pair>>(), total_distance = 0.0
+  for shot in shots {
+    frame = scorer.add_frame(shot.references, shot.reports, apart)
+    matched = pairs_of(frame)
+    expect_best_matches(shot, log, matched)
+    expect frame.misses
+      == shot.references.map(object => object.0).filter(id => matched.all(pair => pair.0 != id))
+    expect frame.phantoms
+      == shot.reports.map(object => object.0).filter(id => matched.all(pair => pair.1 != id))
+    total_distance += shot.cost(matched)
+    log.push(matched)
+  }
+
+  timeline = scorer.timeline()
+  expect timeline.map(event => event.first_frame).is_sorted()
+  var all_kinds = List<EventKind<Int, Int>>()
+  for frame in 0..shots.size {
+    expected = model_events(shots, log[..frame + 1])
+    found = events_in(timeline, frame)
+    expect found.size == expected.size and Set.of(found) == Set.of(expected)
+    all_kinds.append(expected)
+  }
+
+  scores = scorer.scores()
+  expect scores == Scores {
+    frames: shots.size,
+    references: shots.sum(shot => shot.references.size),
+    reports: shots.sum(shot => shot.reports.size),
+    matches: log.sum(pairs => pairs.size),
+    misses: all_kinds.count(kind => kind is :gap(_)),
+    phantoms: all_kinds.count(kind => kind is :phantom(_) | :duplicate(_, _)),
+    duplicates: all_kinds.count(kind => kind is :duplicate(_, _)),
+    switches: all_kinds.count(kind => kind is :switch(_, _, _)),
+    swaps: all_kinds.count(kind => kind is :swap(_, _)),
+    breaks: all_kinds.count(kind => kind is :rejoined(_)),
+    total_distance,
+  }
+
+  expect 2 * scores.swaps <= scores.switches
+}
+
+test "no pairing of whole tracks shares more frames" (seed: u64) {
+  shots = random_shots(seed)[..each(2, 20)].list()
+  var scorer = Scorer<Int, Int>.new(limit)
+  for shot in shots { scorer.add_frame(shot.references, shot.reports, apart) }
+
+  pairing = scorer.pair_tracks()
+  for pair in pairing.pairs {
+    expect 0 < pair.shared_frames == shared(shots, (pair.reference, pair.report))
+  }
+
+  totals =
+    all_pairings(reference_ids, report_ids).map(pairs => pairs.sum(pair => shared(shots, pair)))
+  expect totals.max() == pairing.shared_frames()
+}
+
+fn shared(shots: [Shot], pair: Pair) -> Int { shots.count(shot => shot.reach(pair) is not none) }
+
+test "renaming the reports changes nothing but the names" (seed: u64) {
+  var rng = random.new(seed), names = report_ids
+  rng.shuffle(edit names)
+
+  var plain = Scorer<Int, Int>.new(limit), renamed = Scorer<Int, Text>.new(limit)
+  for shot in random_shots(seed) {
+    reports = shot.reports.map(((id, place)) => ("#{names[id - 10]}", place))
+    expected = plain.add_frame(shot.references, shot.reports, apart).matches
+    found = renamed.add_frame(shot.references, reports, apart).matches
+    expect found.map(each => (each.reference, each.report))
+      == expected.map(each => (each.reference, "#{names[each.report - 10]}"))
+  }
+
+  expect renamed.scores() == plain.scores()
+  expect renamed.pair_tracks().pairs.map(pair => (pair.reference, pair.report))
+    == plain.pair_tracks().pairs.map(pair => (pair.reference, "#{names[pair.report - 10]}"))
+}
+
+test "the references under other names get a perfect score" (seed: u64) {
+  var scorer = Scorer<Int, Int>.new(limit)
+  for shot in random_shots(seed) {
+    scorer.add_frame(shot.references, shot.references.map(((id, place)) => (2 - id, place)), apart)
+  }
+
+  expect scorer.timeline().is_empty()
+  expect scorer.scores().accuracy() == 1.0 and scorer.pair_tracks().f1() == 1.0
+}
