@@ -71,8 +71,22 @@ pub fn measure<ReferenceId, ReportId, Reference, Report, E>(
 
   var options = List<List<Option>>()
   for row, reference in references {
+    // The prover can't always find these two invariants for a caller's own distance function.
+    invariant options.size == row and every done in 0..row {
+      every column, report in reports {
+        if is_within(distance(references[done].1, report.1), limit) {
+          offers(options[done], column)
+        }
+      }
+    }
+
     var nearby = List<Option>()
     for column, report in reports {
+      // The same, for this row.
+      invariant every done in 0..column {
+        if is_within(distance(reference.1, reports[done].1), limit) { offers(nearby, done) }
+      }
+
       cost = distance(reference.1, report.1)
 
       // A NaN would pass for a miss, and a negative distance for a match, with no sign of the bug.
