@@ -33,10 +33,11 @@ InvalidLimit is Shown {
 // Scores one sequence of frames. Ids can be of any type that can be a Map's key.
 pub type Scorer<ReferenceId: Key + Copy + Owned, ReportId: Key + Copy + Owned> {
   pub readonly limit: F64,
-  // An id's position here is its track number, which is all that the scoring sees of it.
-  reference_ids: Set<ReferenceId> = Set(),
-  report_ids: Set<ReportId> = Set(),
-  sequence: Sequence = Sequence.new(),
+  // An id's position here is its track number, which is all that the scoring sees of it. These
+  // fields are internal so that proved.stet can compare two scorers.
+  internal reference_ids: Set<ReferenceId> = Set(),
+  internal report_ids: Set<ReportId> = Set(),
+  internal sequence: Sequence = Sequence.new(),
 }
 
 // A reference and a report can match if their distance is at most `limit`, which may be infinite.

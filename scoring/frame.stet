@@ -19,9 +19,11 @@ pub fn number_tracks<Id: Key + Copy + Owned, Value>(
   claim result.size == objects.size
   claim every index, object in objects { known.position(object.0) == result[index] }
   claim every id in old known { known.position(id) == (old known).position(id) }
+  claim known.keys() == with_new_ids((old known).keys(), objects)
 
   var tracks = List<Size>()
   for index, object in objects {
+    invariant known.keys() == with_new_ids((old known).keys(), objects[..index])
     invariant tracks.size == index
     invariant every done in 0..index { known.position(objects[done].0) == tracks[done] }
     invariant every id in old known { known.position(id) == (old known).position(id) }
@@ -139,6 +141,16 @@ pub fn Frame.nearest_rows(self) -> List<Size?> {
   }
 
   nearest
+}
+
+// The known ids, followed by the objects' other ids in the order that they appear.
+pub spec fn with_new_ids<Id: Exact + Equal, Value: Exact>(
+  known: [Id],
+  objects: [(Id, Value)],
+) -> [Id] {
+  last = objects.last() else return known
+  before = with_new_ids(known, objects[..objects.size - 1])
+  if before.has(last.0) { before } else { before + [last.0] }
 }
 
 pub spec fn Frame.is_valid(self) -> Bool {

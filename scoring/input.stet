@@ -52,42 +52,35 @@ pub fn measure<ReferenceId, ReportId, Reference, Report, E>(
   claim succeeds
     == references.all(reference => reports.all(report => distance(reference.1, report.1) >= 0.0))
   claim if succeeds {
-    every row, nearby in result {
-      every option in nearby {
-        option.column < reports.size
-          and identical(option.cost, distance(references[row].1, reports[option.column].1))
-          and is_within(option.cost, limit)
-      }
-    }
-  }
-
-  claim if succeeds {
     every row, reference in references {
-      every column, report in reports {
-        if is_within(distance(reference.1, report.1), limit) { offers(result[row], column) }
-      }
+      identical(
+        result[row],
+        within_limit(reports.map(report => distance(reference.1, report.1)), limit),
+      )
     }
   }
 
   var options = List<List<Option>>()
   for row, reference in references {
-    // The prover can't always find these two invariants for a caller's own distance function.
     invariant options.size == row and every done in 0..row {
-      every column, report in reports {
-        if is_within(distance(references[done].1, report.1), limit) {
-          offers(options[done], column)
-        }
-      }
+      identical(
+        options[done],
+        within_limit(reports.map(report => distance(references[done].1, report.1)), limit),
+      )
     }
 
     var nearby = List<Option>()
     for column, report in reports {
-      // The same, for this row.
-      invariant every done in 0..column {
-        if is_within(distance(reference.1, reports[done].1), limit) { offers(nearby, done) }
-      }
+      invariant identical(
+        nearby,
+        within_limit(reports[..column].map(done => distance(reference.1, done.1)), limit),
+      )
 
       cost = distance(reference.1, report.1)
+      prove identical(
+        reports[..column + 1].map(done => distance(reference.1, done.1))[..column],
+        reports[..column].map(done => distance(reference.1, done.1)),
+      )
 
       // A NaN would pass for a miss, and a negative distance for a match, with no sign of the bug.
       if cost.is_nan() or cost < 0.0 {
@@ -105,6 +98,26 @@ pub fn measure<ReferenceId, ReportId, Reference, Report, E>(
   }
 
   options
+}
+
+// The options of a reference that has these distances to the reports.
+pub spec fn within_limit(distances: [F64], limit: F64) -> [Option] {
+  require distances.size <= 1 << 56
+
+  claim every option in result {
+    option.column < distances.size
+      and identical(option.cost, distances[option.column])
+      and is_within(option.cost, limit)
+  }
+
+  claim every column, distance in distances {
+    if is_within(distance, limit) { offers(result, column) }
+  }
+
+  cost = distances.last() else return []
+  column = distances.size - 1
+  before = within_limit(distances[..column], limit)
+  if is_within(cost, limit) { before + [Option { column, cost }] } else { before }
 }
 
 pub spec fn has_distinct_ids<Id: Exact + Equal, Value: Exact>(objects: [(Id, Value)]) -> Bool {
