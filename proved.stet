@@ -27,6 +27,7 @@ pub fn score_with_both_names(limit: F64, frames: [AnyFrame], names: [Size]) -> (
 
   var plain = Scorer<Text, Size>.new(limit), renamed = Scorer<Text, Size>.new(limit)
   for frame in frames {
+    // The two scorers never differ in anything but the names.
     invariant is_renamed(renamed, plain, names)
 
     add_to_both(edit plain, edit renamed, frame, names)

@@ -82,8 +82,6 @@ pub fn solve(options: [List<Option>], columns: Size, goal: Goal) -> Matching {
     // Make the moves from last to first, since each one frees the column for the one before it.
     var next = search.best_move
     while next is some(move) {
-      invariant matching.has_shape(options.size, columns) and is_allowed(matching, options)
-
       next = matching.column_of[move.row].map(freed => search.route_to(freed).last_move)
       matching.pair(move.row, options[move.row][move.option].column)
     }

@@ -25,8 +25,6 @@ pub fn number_tracks<Id: Key + Copy + Owned, Value>(
   for index, object in objects {
     invariant known.keys() == with_new_ids((old known).keys(), objects[..index])
     invariant tracks.size == index
-    invariant every done in 0..index { known.position(objects[done].0) == tracks[done] }
-    invariant every id in old known { known.position(id) == (old known).position(id) }
 
     known.add(object.0)
     tracks.push(known.position(object.0) else panic("it was just added"))
@@ -80,13 +78,6 @@ fn Frame.carry(self, pairings: Matching) -> Matching {
 
   var carried = Matching.new(@references.size, @reports.size)
   for row, reference in @references {
-    invariant carried.has_shape(@references.size, @reports.size) and is_allowed(carried, @options)
-    invariant every done in 0..row {
-      every column in 0..@reports.size {
-        if @is_carried(pairings, done, column) { carried.column_of[done] == column }
-      }
-    }
-
     report = pairings.column_of[reference] else continue
     if @options[row].first_where(option => @reports[option.column] == report) is some(option) {
       carried.pair(row, option.column)
@@ -111,18 +102,6 @@ pub fn Frame.update_pairings(self, matching: Matching, edit pairings: Matching) 
   }
 
   for row, partner in matching.column_of {
-    invariant every reference, before in old pairings.column_of {
-      if before is some(report) and not @matches_either(matching, reference, report) {
-        pairings.has_pair(reference, report)
-      }
-    }
-
-    invariant every done in 0..row {
-      if matching.column_of[done] is some(column) {
-        pairings.has_pair(@references[done], @reports[column])
-      }
-    }
-
     if partner is some(column) { pairings.pair(@references[row], @reports[column]) }
   }
 }

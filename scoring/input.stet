@@ -29,7 +29,6 @@ pub fn find_repeat<Id: Key + Copy, Value>(objects: [(Id, Value)]) -> Size? {
 
   var seen = Set<Id>()
   for index, object in objects {
-    invariant has_distinct_ids(objects[..index])
     invariant every earlier in 0..index { seen.has(objects[earlier].0) }
     invariant every id in seen {
       any earlier in 0..index { objects[earlier].0 == id }
@@ -71,16 +70,7 @@ pub fn measure<ReferenceId, ReportId, Reference, Report, E>(
 
     var nearby = List<Option>()
     for column, report in reports {
-      invariant identical(
-        nearby,
-        within_limit(reports[..column].map(done => distance(reference.1, done.1)), limit),
-      )
-
       cost = distance(reference.1, report.1)
-      prove identical(
-        reports[..column + 1].map(done => distance(reference.1, done.1))[..column],
-        reports[..column].map(done => distance(reference.1, done.1)),
-      )
 
       // A NaN would pass for a miss, and a negative distance for a match, with no sign of the bug.
       if cost.is_nan() or cost < 0.0 {

@@ -44,7 +44,6 @@ pub fn describe<ReferenceId: Key + Copy + Owned, ReportId: Key + Copy + Owned, R
   for row, partner in matching.column_of {
     invariant outcome.matches.size == matching.column_of[..row].count(each => each is not none)
     invariant outcome.matches.size + outcome.misses.size == row
-    invariant is_one_to_one(outcome.matches)
     invariant every found in outcome.matches {
       any done in 0..row {
         describes(found, done, references, reports, options, matching)

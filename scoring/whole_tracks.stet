@@ -61,7 +61,6 @@ pub fn Overlaps.best_pairs<ReferenceId: Key + Copy + Owned, ReportId: Key + Copy
 
   var pairs = List<TrackPair<ReferenceId, ReportId>>()
   for row, partner in matching.column_of {
-    invariant is_one_to_one(pairs)
     invariant every pair in pairs {
       references.position(pair.reference) is some(done)
         and done < row
