@@ -14,3 +14,12 @@
 5. Consistently renaming the reported ids changes no score, so it never creates a switch.
 6. Whole tracks are paired one to one, and no other pairing shares more frames.
 7. A frame that is refused leaves the scores as they were.
+
+## Other rules
+- A reference that isn't listed in a frame isn't missed there, so its absence isn't a gap or a break.
+- A reference's first match is never a switch, even if its report used to follow another reference.
+- It's a swap when one reference gives up its report for another's, and the other's next match is the report that was given up, while the first is still paired with the one that it took. Three that pass their reports around are three switches and no swap.
+- A duplicate is put down to the nearest reference, or the first listed of equals.
+- Within a frame, the timeline has the references' events, then swaps, and then the reports' events.
+- Tracks that were never within the limit of each other are left out of the pairing of whole tracks.
+- The limit may be infinite, and then any finite distance can match.

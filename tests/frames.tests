@@ -74,5 +74,7 @@ fn distance_to_label(place: F64, label: Str) -> F64 {
 test "the two sides can have different types, and the distance function can fail" {
   var scorer = Scorer<Int, Int>.new(1.0)
   expect scorer.add_frame([(1, 3.0)], [(8, "3.5")], distance_to_label).matches.size == 1
-  expect scorer.add_frame([(1, 3.0)], [(8, "?")], distance_to_label) fails Unreadable {}
+  before = scorer.scores()
+  expect scorer.add_frame([(1, 3.0)], [(9, "3"), (7, "?")], distance_to_label) fails Unreadable {}
+  expect scorer.scores() == before and scorer.is_paired(1, 8)
 }
