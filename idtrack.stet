@@ -42,6 +42,11 @@ pub type Scorer<ReferenceId: Key + Copy + Owned, ReportId: Key + Copy + Owned> {
 
 // A reference and a report can match if their distance is at most `limit`, which may be infinite.
 pub fn Scorer.new(limit: F64) -> Scorer<ReferenceId, ReportId> fails InvalidLimit {
+  claim succeeds == (limit >= 0.0)
+  claim if succeeds {
+    identical(result.limit, limit) and result.scores() == Scores {}
+  }
+
   if limit.is_nan() or limit < 0.0 { fail InvalidLimit { limit } }
   Scorer { limit }
 }
@@ -62,7 +67,9 @@ pub fn Scorer.add_frame<ReferenceId, ReportId, Reference, Report, E>(
       and references.all(
         reference => reports.all(report => distance(reference.1, report.1) >= 0.0)
       ))
+
   claim if fails { identical(self, old self) }
+  claim identical(@limit, old @limit)
   claim if succeeds {
     result.matches.size + result.misses.size == references.size
       and result.matches.size + result.phantoms.size == reports.size
