@@ -90,28 +90,30 @@ fn completes_swap(log: [List<Pair>], loser: Int, taker: Int) -> Bool {
   }
 }
 
-// The events of the last frame in the log, one frame long. A swap has its lower id first.
+// The events of the last frame in the log, in order, and as if each were one frame long.
 fn model_events(shots: [Shot], log: [List<Pair>]) -> List<EventKind<Int, Int>> {
   now = log.size - 1
   shot = shots[now]
   var kinds = List<EventKind<Int, Int>>()
   for (reference, _) in shot.references {
-    if not log[now].any(pair => pair.0 == reference) { kinds.push(:gap(reference)) }
-  }
+    (_, report) = log[now].first_where(pair => pair.0 == reference) else {
+      kinds.push(:gap(reference))
+      continue
+    }
 
-  for (reference, report) in log[now] {
     (then, former) = last_match(log[..now], reference) else continue
-    if former != report { kinds.push(:switch(reference, former, report)) }
     if shots[then + 1..now].any(since => since.references.any(object => object.0 == reference)) {
       kinds.push(:rejoined(reference))
     }
+
+    if former != report { kinds.push(:switch(reference, former, report)) }
   }
 
-  for a in reference_ids {
-    for b in reference_ids {
-      if a < b and (completes_swap(log, a, b) or completes_swap(log, b, a)) {
-        kinds.push(:swap(a, b))
-      }
+  // With three references, a frame has at most one swap.
+  seen = references_in_order(shots)
+  for index, a in seen {
+    for b in seen[index + 1..] {
+      if completes_swap(log, a, b) or completes_swap(log, b, a) { kinds.push(:swap(a, b)) }
     }
   }
 
@@ -128,10 +130,28 @@ fn model_events(shots: [Shot], log: [List<Pair>]) -> List<EventKind<Int, Int>> {
   kinds
 }
 
-fn events_in(timeline: [Event<Int, Int>], frame: Int) -> List<EventKind<Int, Int>> {
-  timeline.filter(event => event.first_frame <= frame <= event.last_frame).map(event => {
-    if event.kind is :swap(a, b) { :swap(min(a, b), max(a, b)) } else { event.kind }
-  })
+// The references' ids, in the order that they first appear.
+fn references_in_order(shots: [Shot]) -> List<Int> {
+  Set.of(shots.flat_map(shot => shot.references.map(object => object.0))).keys()
+}
+
+// Lists each frame's events in turn, and joins those that last through consecutive frames.
+fn model_timeline(frames: [List<EventKind<Int, Int>>]) -> List<Event<Int, Int>> {
+  var timeline = List<Event<Int, Int>>()
+  for frame, kinds in frames {
+    for kind in kinds {
+      can_last = kind is :gap(_) | :phantom(_) | :duplicate(_, _)
+      if can_last and frame > 0 and frames[frame - 1].has(kind) { continue }
+      var last_frame = frame
+      while can_last and frames.get(last_frame + 1) is some(next) and next.has(kind) {
+        last_frame += 1
+      }
+
+      timeline.push(Event { first_frame: frame, last_frame, kind })
+    }
+  }
+
+  timeline
 }
 
 fn pairs_of(frame: FrameResult<Int, Int>) -> List<Pair> {
@@ -153,16 +173,10 @@ test "the matches, timeline and scores agree with the model" (seed: u64) {
     log.push(matched)
   }
 
-  timeline = scorer.timeline()
-  expect timeline.map(event => event.first_frame).is_sorted()
-  var all_kinds = List<EventKind<Int, Int>>()
-  for frame in 0..shots.size {
-    expected = model_events(shots, log[..frame + 1])
-    found = events_in(timeline, frame)
-    expect found.size == expected.size and Set.of(found) == Set.of(expected)
-    all_kinds.append(expected)
-  }
+  kinds_by_frame = List.filled_by(shots.size, frame => model_events(shots, log[..frame + 1]))
+  expect scorer.timeline() == model_timeline(kinds_by_frame)
 
+  all_kinds = kinds_by_frame.flat_map(kinds => kinds)
   scores = scorer.scores()
   expect scores == Scores {
     frames: shots.size,
@@ -190,6 +204,9 @@ test "no pairing of whole tracks shares more frames" (seed: u64) {
   for pair in pairing.pairs {
     expect 0 < pair.shared_frames == shared(shots, (pair.reference, pair.report))
   }
+
+  paired = pairing.pairs.map(pair => pair.reference)
+  expect paired == references_in_order(shots).filter(id => paired.has(id))
 
   totals =
     all_pairings(reference_ids, report_ids).map(pairs => pairs.sum(pair => shared(shots, pair)))

@@ -48,3 +48,8 @@ test "it isn't a swap if the taker has moved on" {
 test "two exchanges in one frame are both counted" {
   expect swaps(["a@0 b@3 c@6 d@9 | 1@0 2@3 3@6 4@9", "a@0 b@3 c@6 d@9 | 4@0 3@3 2@6 1@9"]) == 2
 }
+
+test "swaps in one frame follow that frame's list, and name the older reference first" {
+  frames = ["d@9 b@3 c@6 a@0 | 1@0 2@3 3@6 4@9", "c@6 a@0 d@9 b@3 | 4@0 3@3 2@6 1@9"]
+  expect story(frames)[4..] == ["frame 1: b and c have swapped", "frame 1: d and a have swapped"]
+}

@@ -37,3 +37,18 @@ test "the timeline can be read while a gap is still open" {
   add(edit scorer, "a@0 |")
   expect scorer.timeline() == [Event<Text, Int> { first_frame: 0, last_frame: 1, kind: :gap("a") }]
 }
+
+test "a frame has its references' events, then its swaps, and then its reports' events" {
+  frames = ["a@0 b@5 | 1@0 2@5", "a@0 b@5 | 1@0", "b@5 c@20 a@0 | 9@50 2@0 8@0.5 1@5 7@60"]
+  expect story(frames) == [
+    "frame 1: b is missed",
+    "frame 2: b is found again",
+    "frame 2: b switches from 2 to 1",
+    "frame 2: c is missed",
+    "frame 2: a switches from 1 to 2",
+    "frame 2: a and b have swapped",
+    "frame 2: 9 is a phantom",
+    "frame 2: 8 is a duplicate of a",
+    "frame 2: 7 is a phantom",
+  ]
+}
