@@ -60,7 +60,17 @@ Each frame first keeps every pairing that's within the limit, even after a gap. 
 
 A gap, a phantom or a duplicate that lasts through consecutive frames is one event, and is counted once in each frame.
 
-Your distance function is called for every reference with every report. With a cheap one, a frame of 1,000 objects takes about 3 ms, or a third of a second if all are new and within the limit of each other.
+## Speed
+Your distance function is called for every reference with every report. After that, the time depends on how many objects have no pairing to keep and compete for the same partners. At worst it grows with the cube of that number, so twice as many take eight to ten times as long. A tight limit keeps it small. These are for one frame of 1,000 references and 1,000 reports, with a cheap distance function, and vary with the machine:
+
+| The frame | Time |
+|-|-|
+| Each object has one partner within the limit | 3 ms |
+| All are new and within the limit of each other, and both sides are scattered over one square | 0.2 to 0.6 s |
+| The same, but the reports are scattered over the next square along | 4 to 5 s |
+| The same, but reference i is (i + 1000 - j)² from report j | 13 to 18 s |
+
+The last is the slowest that we've found, and not a bound. `pair_tracks()` uses the same solver, on the tracks that were ever within the limit of each other.
 
 ## What's proved
 - In a frame, matching is one to one, and no match is beyond the limit.
@@ -76,4 +86,4 @@ The proofs are checked for text reference ids and whole-number reported ids, wit
 - That the rest of a frame gets the most matches at the least distance, and that the pairing of whole tracks is the best. Both are compared with trying every possibility, and the solver also with the graph library's. Sums of distances are floats, so "least" is to within rounding.
 - The counts of switches, swaps, breaks and duplicates, and the timeline. They're compared with a slow model on random, crowded sequences.
 - The ratios, and that a failure of your distance function changes nothing.
-- Large inputs, of up to a million frames or 2,000 objects in a frame (test/large.stet).
+- Large inputs, of up to a million frames or 2,000 objects in a frame (test/large.stet), and the two slow frames above (test/hard_frames.stet). Their answers are checked, and their times are only printed.
