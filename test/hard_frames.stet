@@ -12,9 +12,11 @@ data WrongTotal { name: Text, found: F64, least: Int }
 // `distances` has a row for each reference. They're whole numbers, so their sums are exact.
 fn expect_total(name: Str, distances: [u32], least: Int) {
   var scorer = Scorer<Int, Int>.new(F64.infinity())
-  side = List.filled_by(objects, id => (id, id))
+  references =
+    List.filled_by(objects, id => (id, distances[id * objects..][..objects].map(cell => F64(cell))))
+  reports = List.filled_by(objects, id => (id, id))
   start = Clock.monotonic()
-  scorer.add_frame(side, side, (row, column) => F64(distances[row * objects + column]))
+  scorer.add_frame(references, reports, (row, column) => row.get(column) else F64.nan())
   Console.print("{name}: {Clock.monotonic() - start}")
 
   found = scorer.scores().total_distance
