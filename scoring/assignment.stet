@@ -8,13 +8,17 @@ import ./matching { Matching }
 pub data Option { column: Size, cost: F64 }
 
 pub type Goal =
-  // Pair as many rows as possible, and among the ways to do that, have the least total cost.
+  // Pair as many rows as possible, and among the ways to do that, have the least total cost. No
+  // cost may be negative.
   | most_pairs
   // Have the least total cost, with any number of pairs. Only a negative cost is worth pairing.
   | least_cost
 
-// Costs are scaled by 2^-64, which is exact, so that sums of the largest floats stay finite.
+// Large costs are scaled by 2^-64, which is exact, so that sums of the largest floats stay finite.
 const headroom = 1.0 / 4_294_967_296.0 / 4_294_967_296.0
+
+// A cost that's this many times the total may have rounded away ten of the total's bits.
+const outsized = 1024.0
 
 // Rows that are left out are counted apart from the amount, and outweigh any amount. One large
 // penalty in their place would swallow the small differences between costs.
@@ -46,6 +50,9 @@ fn is_cheaper(a: Queued, b: Queued) -> Bool { a.cost.is_below(b.cost) }
 type Search {
   // What it costs to leave a row without a column.
   penalty: Cost,
+  // Each option's cost is cut down to the ceiling, and then scaled.
+  ceiling: F64,
+  scale: F64,
   // Each column's dual value. Measured against these, no matched row has a cheaper option than the
   // one that it holds, so no step of a search is negative. A free column's price is 0.
   prices: List<Cost>,
@@ -64,12 +71,33 @@ pub fn solve(options: [List<Option>], columns: Size, goal: Goal) -> Matching {
   claim result.has_shape(options.size, columns)
   claim is_allowed(result, options)
 
+  var ceiling = largest_cost(options)
+  loop {
+    matching = solve_below(ceiling, options, columns, goal)
+
+    // An outsized cost can stay in the prices after its row has been pushed out, and hide the
+    // differences between the rest. The best matching has no cost above this total, so it's still
+    // the best when the higher costs are cut down to twice that.
+    total = cost_in_all(options, matching)
+    if total <= 0.0 or total * outsized >= ceiling { return matching }
+    ceiling = 2.0 * total
+  }
+}
+
+// Solves the problem as if no cost were above the ceiling.
+fn solve_below(ceiling: F64, options: [List<Option>], columns: Size, goal: Goal) -> Matching {
+  claim result.has_shape(options.size, columns)
+  claim is_allowed(result, options)
+
   var matching = Matching.new(options.size, columns)
   var search = Search {
     penalty: match goal {
       :most_pairs => Cost { left_out: 1 }
       :least_cost => Cost {}
     },
+    ceiling,
+    // Scaling would round the smallest floats to 0.
+    scale: if ceiling > 1.0 { headroom } else { 1.0 },
     prices: List.filled(columns, Cost {}),
     routes: List.filled(columns, none),
   }
@@ -88,6 +116,25 @@ pub fn solve(options: [List<Option>], columns: Size, goal: Goal) -> Matching {
   }
 
   matching
+}
+
+// The largest size of any cost, whatever its sign.
+fn largest_cost(options: [List<Option>]) -> F64 {
+  var largest = 0.0
+  for row_options in options {
+    for option in row_options { largest = max(largest, option.cost.abs()) }
+  }
+
+  largest
+}
+
+fn cost_in_all(options: [List<Option>], matching: Matching) -> F64 {
+  var total = 0.0
+  for row, partner in matching.column_of {
+    if partner is some(column) { total += cost_of(options[row], column) }
+  }
+
+  total
 }
 
 // The cost of a pair that's known to be allowed.
@@ -170,7 +217,8 @@ fn Search.route_to(self, column: Size) -> Route {
 }
 
 fn Search.net_cost(self, column: Size, cost: F64) -> Cost {
-  Cost { amount: cost * headroom }.minus(@prices[column])
+  capped = if cost < @ceiling { cost } else { @ceiling }
+  Cost { amount: capped * @scale }.minus(@prices[column])
 }
 
 pub spec fn offers(row_options: [Option], column: Int) -> Bool {

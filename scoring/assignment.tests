@@ -71,6 +71,15 @@ test "a huge cost elsewhere doesn't hide a small difference" {
   expect solve(options_of(costs), 3, :most_pairs).column_of == [some(0), some(2), some(1)]
 }
 
+test "a huge cost that was pushed out doesn't hide a small difference" {
+  huge = each(1e18, F64.max_value())
+  expect solve(options_of([[huge], [2.0], [1.0]]), 1, :most_pairs).row_of == [some(2)]
+}
+
+test "the smallest floats are still compared" {
+  expect solve(options_of([[2e-305], [1e-306]]), 1, :most_pairs).row_of == [some(1)]
+}
+
 type Side = Int where 0 <= it <= 5
 
 test "it agrees with trying every matching" (seed: u64, rows: Side, columns: Side) {
@@ -78,6 +87,19 @@ test "it agrees with trying every matching" (seed: u64, rows: Side, columns: Sid
   matching = solve(options_of(costs), columns, :most_pairs)
   best = all_outcomes(costs, []).min_by(((size, total)) => (-size, total))
   expect best == (matching.size, total_cost(costs, matching))
+}
+
+test "costs of very different sizes give the least total, to within its rounding" (seed: u64) {
+  var rng = random.new(seed)
+  sizes = [1e-310, 1e-20, 1.0, 1e9, 1e18, 1e300]
+  (rows, columns) = each((5, 2), (5, 4), (4, 4), (3, 5))
+  costs = random_table(seed, rows, columns, 9)
+    .map(row => row.map(cell => cell.map(cost => (cost + 1.0) * sizes[rng.below(sizes.size)])))
+  matching = solve(options_of(costs), columns, :most_pairs)
+  (most, least) =
+    all_outcomes(costs, []).min_by(((size, total)) => (-size, total)) else panic("there's one")
+  expect matching.size == most
+  expect total_cost(costs, matching) <= least * (1.0 + 1e-11)
 }
 
 test "with any number of pairs, it agrees with trying every matching" (
