@@ -81,6 +81,12 @@ pub fn Scorer.add_frame<ReferenceId, ReportId, Reference, Report, E>(
       and @scores().reports == (old self).scores().reports + reports.size
   }
 
+  // The misses and phantoms are the very objects that have no match, in the order given.
+  claim if succeeds {
+    result.misses == outcome.unmatched_references(references, result.matches)
+      and result.phantoms == outcome.unmatched_reports(reports, result.matches)
+  }
+
   claim if succeeds { outcome.is_one_to_one(result.matches) }
   claim if succeeds {
     every found in result.matches {

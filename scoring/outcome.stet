@@ -40,10 +40,14 @@ pub fn describe<ReferenceId: Key + Copy + Owned, ReportId: Key + Copy + Owned, R
     }
   }
 
+  claim result.misses == unmatched_references(references, result.matches)
+  claim result.phantoms == unmatched_reports(reports, result.matches)
+
   var outcome = FrameResult<ReferenceId, ReportId> { matches: [], misses: [], phantoms: [] }
   for row, partner in matching.column_of {
     invariant outcome.matches.size == matching.column_of[..row].count(each => each is not none)
     invariant outcome.matches.size + outcome.misses.size == row
+    invariant outcome.misses == ids_without_partner(references[..row], matching.column_of)
     invariant every found in outcome.matches {
       any done in 0..row {
         describes(found, done, references, reports, options, matching)
@@ -72,11 +76,95 @@ pub fn describe<ReferenceId: Key + Copy + Owned, ReportId: Key + Copy + Owned, R
   for column, partner in matching.row_of {
     invariant outcome.phantoms.size + matching.row_of[..column].count(each => each is not none)
       == column
+    invariant outcome.phantoms == ids_without_partner(reports[..column], matching.row_of)
 
     if partner is none { outcome.phantoms.push(reports[column].0) }
   }
 
+  prove every row, reference in references {
+    has_reference(outcome.matches, reference.0) == (matching.column_of[row] is not none)
+  }
+
+  prove every column, report in reports {
+    has_report(outcome.matches, report.0) == (matching.row_of[column] is not none)
+  }
+
+  proof misses_are_unmatched(references, matching.column_of, outcome.matches)
+  proof phantoms_are_unmatched(reports, matching.row_of, outcome.matches)
   outcome
+}
+
+pub spec fn has_reference<ReferenceId: Equal, ReportId: Equal>(
+  matches: [Match<ReferenceId, ReportId>],
+  reference: ReferenceId,
+) -> Bool {
+  any found in matches { found.reference == reference }
+}
+
+pub spec fn has_report<ReferenceId: Equal, ReportId: Equal>(
+  matches: [Match<ReferenceId, ReportId>],
+  report: ReportId,
+) -> Bool {
+  any found in matches { found.report == report }
+}
+
+// The ids of the references that are in none of the matches, in order.
+pub spec fn unmatched_references<ReferenceId: Equal, ReportId: Equal, Value>(
+  references: [(ReferenceId, Value)],
+  matches: [Match<ReferenceId, ReportId>],
+) -> [ReferenceId] {
+  references.map(object => object.0).filter(id => not has_reference(matches, id))
+}
+
+// The ids of the reports that are in none of the matches, in order.
+pub spec fn unmatched_reports<ReferenceId: Equal, ReportId: Equal, Value>(
+  reports: [(ReportId, Value)],
+  matches: [Match<ReferenceId, ReportId>],
+) -> [ReportId] {
+  reports.map(object => object.0).filter(id => not has_report(matches, id))
+}
+
+spec fn ids_without_partner<Id: Exact, Value: Exact>(
+  objects: [(Id, Value)],
+  partners: [Size?],
+) -> [Id] {
+  last = objects.last() else return []
+  before = ids_without_partner(objects[..objects.size - 1], partners)
+  if partners.get(objects.size - 1) is some(some(_)) { before } else { before + [last.0] }
+}
+
+proof fn misses_are_unmatched<ReferenceId: Equal, ReportId: Equal, Value>(
+  references: [(ReferenceId, Value)],
+  partners: [Size?],
+  matches: [Match<ReferenceId, ReportId>],
+) {
+  require references.size <= partners.size
+  require every row, reference in references {
+    has_reference(matches, reference.0) == (partners[row] is not none)
+  }
+
+  claim ids_without_partner(references, partners) == unmatched_references(references, matches)
+
+  if references.size > 0 {
+    misses_are_unmatched(references[..references.size - 1], partners, matches)
+  }
+}
+
+proof fn phantoms_are_unmatched<ReferenceId: Equal, ReportId: Equal, Value>(
+  reports: [(ReportId, Value)],
+  partners: [Size?],
+  matches: [Match<ReferenceId, ReportId>],
+) {
+  require reports.size <= partners.size
+  require every column, report in reports {
+    has_report(matches, report.0) == (partners[column] is not none)
+  }
+
+  claim ids_without_partner(reports, partners) == unmatched_reports(reports, matches)
+
+  if reports.size > 0 {
+    phantoms_are_unmatched(reports[..reports.size - 1], partners, matches)
+  }
 }
 
 // Whether no reference id and no reported id is in two of the matches.
