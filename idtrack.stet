@@ -5,8 +5,11 @@
 
 pub module
 
+part proofs/ids
+
 import ./scoring/frame { Frame, number_tracks }
 import ./scoring/input
+import ./scoring/matching { Matching }
 import ./scoring/outcome
 import ./scoring/scores
 import ./scoring/sequence { Sequence }
@@ -35,16 +38,24 @@ pub type Scorer<ReferenceId: Key + Copy + Owned, ReportId: Key + Copy + Owned> {
   pub readonly limit: F64,
   // An id's position here is its track number, which is all that the scoring sees of it. These
   // fields are internal so that proved.stet can compare two scorers.
-  internal reference_ids: Set<ReferenceId> = Set(),
-  internal report_ids: Set<ReportId> = Set(),
-  internal sequence: Sequence = Sequence.new(),
+  internal readonly reference_ids: Set<ReferenceId> = Set(),
+  internal readonly report_ids: Set<ReportId> = Set(),
+  internal readonly sequence: Sequence = Sequence.new(),
 }
+  // Nothing is remembered for a track that has no id yet, so a new id inherits nothing.
+  claim @sequence.has_tracks(@reference_ids.size, @report_ids.size)
 
 // A reference and a report can match if their distance is at most `limit`, which may be infinite.
 pub fn Scorer.new(limit: F64) -> Scorer<ReferenceId, ReportId> fails InvalidLimit {
   claim succeeds == (limit >= 0.0)
   claim if succeeds {
     identical(result.limit, limit) and result.scores() == Scores {}
+  }
+
+  claim if succeeds {
+    every reference: ReferenceId {
+      every report: ReportId { not result.is_paired(reference, report) }
+    }
   }
 
   if limit.is_nan() or limit < 0.0 { fail InvalidLimit { limit } }
@@ -116,6 +127,20 @@ pub fn Scorer.add_frame<ReferenceId, ReportId, Reference, Report, E>(
     }
   }
 
+  // A pairing comes only from a match, and ends when either side matches another.
+  claim if succeeds {
+    every reference: ReferenceId {
+      every report: ReportId {
+        if @is_paired(reference, report)
+            and not outcome.has_match(result.matches, reference, report) {
+          (old self).is_paired(reference, report)
+            and not outcome.has_reference(result.matches, reference)
+            and not outcome.has_report(result.matches, report)
+        }
+      }
+    }
+  }
+
   claim if succeeds {
     every reference in references {
       every report in reports {
@@ -140,7 +165,9 @@ pub fn Scorer.add_frame<ReferenceId, ReportId, Reference, Report, E>(
   }
 
   matching = @sequence.add(numbered, @reference_ids.size, @report_ids.size)
-  outcome.describe(references, reports, numbered.options, matching)
+  described = outcome.describe(references, reports, numbered.options, matching)
+  proof pairings_come_from_matches(old self, self, numbered, matching, described.matches)
+  described
 }
 
 // The totals for the frames so far.

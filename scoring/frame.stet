@@ -40,11 +40,7 @@ pub fn Frame.match_objects(self, pairings: Matching) -> Matching {
 
   claim result.has_shape(@references.size, @reports.size)
   claim is_allowed(result, @options)
-  claim every row in 0..@references.size {
-    every column in 0..@reports.size {
-      if @is_carried(pairings, row, column) { result.column_of[row] == column }
-    }
-  }
+  claim @keeps(pairings, result)
 
   carried = @carry(pairings)
   open_options = List.filled_by(@options.size, row => {
@@ -70,11 +66,7 @@ fn Frame.carry(self, pairings: Matching) -> Matching {
 
   claim result.has_shape(@references.size, @reports.size)
   claim is_allowed(result, @options)
-  claim every row in 0..@references.size {
-    every column in 0..@reports.size {
-      if @is_carried(pairings, row, column) { result.column_of[row] == column }
-    }
-  }
+  claim @keeps(pairings, result)
 
   var carried = Matching.new(@references.size, @reports.size)
   for row, reference in @references {
@@ -91,15 +83,8 @@ fn Frame.carry(self, pairings: Matching) -> Matching {
 pub fn Frame.update_pairings(self, matching: Matching, edit pairings: Matching) {
   proved require @is_valid(), matching.has_shape(@references.size, @reports.size)
 
-  claim every row, partner in matching.column_of {
-    if partner is some(column) { pairings.has_pair(@references[row], @reports[column]) }
-  }
-
-  claim every reference, partner in old pairings.column_of {
-    if partner is some(report) and not @matches_either(matching, reference, report) {
-      pairings.has_pair(reference, report)
-    }
-  }
+  claim pairings.has_shape(old pairings.column_of.size, old pairings.row_of.size)
+  claim @leads_to(matching, old pairings, pairings)
 
   for row, partner in matching.column_of {
     if partner is some(column) { pairings.pair(@references[row], @reports[column]) }
@@ -143,6 +128,33 @@ pub spec fn Frame.is_carried(self, pairings: Matching, row: Int, column: Int) ->
     and pairings.has_pair(reference, report)
     and @options.get(row) is some(nearby)
     and offers(nearby, column)
+}
+
+// Whether each pairing that's within the limit is one of the matches.
+pub spec fn Frame.keeps(self, pairings: Matching, matching: Matching) -> Bool {
+  every row in 0..@references.size {
+    every column in 0..@reports.size {
+      if @is_carried(pairings, row, column) { matching.has_pair(row, column) }
+    }
+  }
+}
+
+// Whether the pairings after this frame are its matches, and those from before that it left alone.
+pub spec fn Frame.leads_to(self, matching: Matching, before: Matching, after: Matching) -> Bool {
+  matching.has_shape(@references.size, @reports.size)
+    and (every row, partner in matching.column_of {
+      if partner is some(column) { after.has_pair(@references[row], @reports[column]) }
+    })
+    and (every reference, partner in before.column_of {
+      if partner is some(report) and not @matches_either(matching, reference, report) {
+        after.has_pair(reference, report)
+      }
+    })
+    and every reference, partner in after.column_of {
+      if partner is some(report) and not @matches_either(matching, reference, report) {
+        before.has_pair(reference, report)
+      }
+    }
 }
 
 // Whether either of these tracks has a match in this frame.

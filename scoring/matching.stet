@@ -27,6 +27,7 @@ pub fn Matching.new(rows: Size, columns: Size) -> Matching {
 
 // Adds unpaired rows and columns until there are at least this many.
 pub fn Matching.grow_to(edit self, rows: Size, columns: Size) {
+  claim @has_shape(max(rows, old @column_of.size), max(columns, old @row_of.size))
   claim every row: Size {
     every column: Size { @has_pair(row, column) == (old self).has_pair(row, column) }
   }

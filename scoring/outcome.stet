@@ -94,6 +94,14 @@ pub fn describe<ReferenceId: Key + Copy + Owned, ReportId: Key + Copy + Owned, R
   outcome
 }
 
+pub spec fn has_match<ReferenceId: Equal, ReportId: Equal>(
+  matches: [Match<ReferenceId, ReportId>],
+  reference: ReferenceId,
+  report: ReportId,
+) -> Bool {
+  any found in matches { found.reference == reference and found.report == report }
+}
+
 pub spec fn has_reference<ReferenceId: Equal, ReportId: Equal>(
   matches: [Match<ReferenceId, ReportId>],
   reference: ReferenceId,

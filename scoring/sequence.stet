@@ -1,4 +1,5 @@
 // All that's remembered from one frame to the next. It has track numbers and no ids.
+import ./assignment { is_allowed }
 import ./frame { Frame }
 import ./history { History }
 import ./matching { Matching }
@@ -23,6 +24,14 @@ pub fn Sequence.add(
   report_tracks: Size,
 ) -> Matching {
   proved require frame.is_valid()
+  proved require @pairings.column_of.size <= reference_tracks,
+    @pairings.row_of.size <= report_tracks
+
+  claim @has_tracks(reference_tracks, report_tracks)
+  claim result.has_shape(frame.references.size, frame.reports.size)
+  claim is_allowed(result, frame.options)
+  claim frame.keeps(old @pairings, result)
+  claim frame.leads_to(result, old @pairings, @pairings)
 
   @pairings.grow_to(reference_tracks, report_tracks)
   @history.grow_to(reference_tracks)
@@ -34,4 +43,9 @@ pub fn Sequence.add(
   @history.record(frame, matching, @swap_finder.complete(frame, @pairings))
   @overlaps.record(frame)
   matching
+}
+
+// Whether it has a place for just this many tracks of each side.
+pub spec fn Sequence.has_tracks(self, references: Int, reports: Int) -> Bool {
+  @pairings.has_shape(references, reports)
 }
