@@ -4,6 +4,8 @@
 // round distances.
 import ./matching { Matching }
 
+part proofs/search
+
 // A column that a row may have. The cost has to be finite.
 pub data Option { column: Size, cost: F64 }
 
@@ -42,7 +44,8 @@ data Move { row: Size, option: Size }
 // The cheapest way that a search has found to move some row into a column.
 data Route { cost: Cost, last_move: Move, is_final: Bool = false }
 
-data Queued { cost: Cost, column: Size }
+// A NaN would leave the queue in no order at all.
+data Queued { cost: Cost, column: Size } where not cost.amount.is_nan()
 
 fn is_cheaper(a: Queued, b: Queued) -> Bool { a.cost.is_below(b.cost) }
 
@@ -70,6 +73,7 @@ type Search {
 pub fn solve(options: [List<Option>], columns: Size, goal: Goal) -> Matching {
   claim result.has_shape(options.size, columns)
   claim is_allowed(result, options)
+  claim if goal is :most_pairs { is_maximal(result, options) }
 
   var ceiling = largest_cost(options)
   loop {
@@ -88,6 +92,7 @@ pub fn solve(options: [List<Option>], columns: Size, goal: Goal) -> Matching {
 fn solve_below(ceiling: F64, options: [List<Option>], columns: Size, goal: Goal) -> Matching {
   claim result.has_shape(options.size, columns)
   claim is_allowed(result, options)
+  claim if goal is :most_pairs { is_maximal(result, options) }
 
   var matching = Matching.new(options.size, columns)
   var search = Search {
@@ -104,15 +109,14 @@ fn solve_below(ceiling: F64, options: [List<Option>], columns: Size, goal: Goal)
 
   for row in 0..options.size {
     invariant matching.has_shape(options.size, columns) and is_allowed(matching, options)
+    invariant search.is_ready(columns) and search.wants_most() == (goal is :most_pairs)
+    invariant if search.wants_most() { is_settled(row, options, matching, search.prices) }
 
     search.run(row, options, matching)
-
-    // Make the moves from last to first, since each one frees the column for the one before it.
-    var next = search.best_move
-    while next is some(move) {
-      next = matching.column_of[move.row].map(freed => search.route_to(freed).last_move)
-      matching.pair(move.row, options[move.row][move.option].column)
-    }
+    spec finished = search
+    search.update_prices()
+    proof best_chain_can_be_made(finished, search, row, options, matching)
+    search.make_moves(options, edit matching, proof_only(row))
   }
 
   matching
@@ -143,16 +147,40 @@ pub fn cost_of(row_options: [Option], column: Size) -> F64 {
     else panic("a row is only paired with one of its options")
 }
 
-// Finds the best chain for a new row, and updates the prices for the matching that it will lead to.
+// Finds the best chain for a new row.
 fn Search.run(edit self, new_row: Size, options: [List<Option>], matching: Matching) {
-  for column in @reached { @routes[column] = none }
+  proved require @is_ready(matching.row_of.size),
+    new_row < options.size,
+    is_allowed(matching, options)
+  proved require if @wants_most() { is_settled(new_row, options, matching, @prices) }
+
+  claim @is_ready(matching.row_of.size)
+  claim identical(@prices, old @prices) and identical(@penalty, old @penalty)
+  claim if @wants_most() { @is_finished(new_row, options, matching) }
+
+  for index, column in @reached {
+    invariant @routes.size == old @routes.size
+    invariant every other, route in @routes { route is none or @reached[index..].has(other) }
+
+    @routes[column] = none
+  }
+
   @reached.clear()
   @queue.clear()
   @best_cost = @penalty
   @best_move = none
-  @try_options(new_row, Cost {}, options[new_row], matching)
+  @try_options(new_row, Cost {}, options, matching, proof_only(new_row))
 
-  while @queue.pop(is_cheaper) is some(queued) and queued.cost.is_below(@best_cost) {
+  loop {
+    invariant @is_ready(matching.row_of.size)
+    invariant identical(@prices, old @prices) and identical(@penalty, old @penalty)
+    invariant if @wants_most() { @has_sound_moves(new_row, options, matching) }
+    invariant if @wants_most() { @has_sound_queue() }
+    invariant if @wants_most() { @has_tried_all(new_row, options, matching) }
+    invariant if @wants_most() { @takes_open_columns_first() }
+
+    queued = @queue.pop(is_cheaper) else return
+    if not queued.cost.is_below(@best_cost) { return }
     route = @route_to(queued.column)
     if route.is_final { continue }
     @routes[queued.column] = Route { ..route, is_final: true }
@@ -162,10 +190,29 @@ fn Search.run(edit self, new_row: Size, options: [List<Option>], matching: Match
     held_cost = @net_cost(queued.column, cost_of(options[holder], queued.column))
     so_far = route.cost.minus(held_cost)
     @try_ending(so_far.plus(@penalty), route.last_move)
-    @try_options(holder, so_far, options[holder], matching)
+    @try_options(holder, so_far, options, matching, proof_only(new_row))
   }
+}
 
-  for column in @reached {
+// Updates the prices for the matching that the best chain will lead to.
+fn Search.update_prices(edit self) {
+  proved require @is_ready(@prices.size)
+
+  claim identical(self, Search { ..old self, prices: @prices })
+  claim @prices.size == old @prices.size
+  claim every column, price in @prices { price.left_out == (old self).next_price(column) }
+
+  for index, column in @reached {
+    invariant @prices.size == old @prices.size
+    invariant every other, price in @prices {
+      price.left_out
+        == if @reached[..index].has(other) {
+          (old self).next_price(other)
+        } else {
+          (old @prices)[other].left_out
+        }
+    }
+
     route = @route_to(column)
     if route.is_final {
       @prices[column] = @prices[column].plus(route.cost.minus(@best_cost))
@@ -173,14 +220,65 @@ fn Search.run(edit self, new_row: Size, options: [List<Option>], matching: Match
   }
 }
 
+// Makes the best chain's moves from last to first, since each one frees the column for the one
+// before it.
+fn Search.make_moves(
+  self,
+  options: [List<Option>],
+  edit matching: Matching,
+  new_row: ProofOnly<Size>,
+) {
+  proved require is_allowed(matching, options),
+    @is_ready(matching.row_of.size),
+    new_row < options.size
+  proved require if @wants_most() { @can_finish(@best_move, new_row, options, matching) }
+
+  claim matching.has_shape(options.size, old matching.row_of.size) and is_allowed(matching, options)
+  claim if @wants_most() { is_settled(new_row + 1, options, matching, @prices) }
+
+  var next = @best_move
+  while next is some(move) {
+    invariant matching.has_shape(options.size, old matching.row_of.size)
+      and is_allowed(matching, options)
+    invariant if @wants_most() { @can_finish(next, new_row, options, matching) }
+
+    next = matching.column_of[move.row].map(freed => @route_to(freed).last_move)
+    matching.pair(move.row, options[move.row][move.option].column)
+  }
+}
+
 fn Search.try_options(
   edit self,
   row: Size,
   so_far: Cost,
-  row_options: [Option],
+  options: [List<Option>],
   matching: Matching,
+  new_row: ProofOnly<Size>,
 ) {
-  for index, option in row_options {
+  proved require @is_ready(matching.row_of.size), row < options.size
+  proved require if @wants_most() {
+    so_far.left_out == 0
+      and has_sound_prices(matching, @prices)
+      and @can_move(row, new_row, matching)
+      and @has_sound_moves(new_row, options, matching)
+      and @has_sound_queue()
+  }
+
+  claim @is_ready(matching.row_of.size) and @extends(old self)
+  claim if @wants_most() { @has_sound_moves(new_row, options, matching) }
+  claim if @wants_most() { @has_sound_queue() }
+  claim if @wants_most() { @has_tried(options[row]) }
+  claim if @wants_most() and is_confined(options[row], @prices) { @finds_nothing_open(old self) }
+
+  for index, option in options[row] {
+    invariant @is_ready(matching.row_of.size) and @extends(old self)
+    invariant if @wants_most() { @has_sound_moves(new_row, options, matching) }
+    invariant if @wants_most() { @has_sound_queue() }
+    invariant if @wants_most() { @has_tried(options[row][..index]) }
+    invariant if @wants_most() and is_confined(options[row], @prices) {
+      @finds_nothing_open(old self)
+    }
+
     cost = so_far.plus(@net_cost(option.column, option.cost))
     if not cost.is_below(@best_cost) { continue }
 
@@ -201,6 +299,18 @@ fn Search.try_ending(edit self, cost: Cost, last_move: Move) {
 }
 
 fn Search.try_route(edit self, column: Size, route: Route) {
+  proved require @is_ready(@prices.size), column < @prices.size, not route.is_final
+  proved require if @wants_most() {
+    @has_sound_queue() and route.cost.left_out == -@prices[column].left_out
+  }
+
+  claim @is_ready(@prices.size) and @routes[column] is not none
+  claim identical(self, Search { ..old self, routes: @routes, reached: @reached, queue: @queue })
+  claim identical(@routes, old @routes)
+    or (not (old self).is_final(column)
+      and identical(@routes, (old @routes).with_item_at(column, route)))
+  claim if @wants_most() { @has_sound_queue() }
+
   if @routes[column] is some(known) {
     // Rounding can make a detour look cheaper than a final route. Taking it could form a cycle.
     if known.is_final or not route.cost.is_below(known.cost) { return }
@@ -229,5 +339,16 @@ pub spec fn offers(row_options: [Option], column: Int) -> Bool {
 pub spec fn is_allowed(matching: Matching, options: [List<Option>]) -> Bool {
   matching.column_of.size == options.size and every row, partner in matching.column_of {
     if partner is some(column) { offers(options[row], column) }
+  }
+}
+
+// Whether no row that's left out has an option that's free.
+pub spec fn is_maximal(matching: Matching, options: [List<Option>]) -> Bool {
+  every row, partner in matching.column_of {
+    every column, holder in matching.row_of {
+      if partner is none and holder is none {
+        options.get(row) is some(row_options) and not offers(row_options, column)
+      }
+    }
   }
 }
