@@ -75,6 +75,7 @@ The last is the slowest that we've found, and not a bound. `pair_tracks()` uses 
 ## What's proved
 - In a frame, matching is one to one, and no match is beyond the limit.
 - Matches plus misses equal the references, and matches plus phantoms equal the reports, in each frame and in the totals. A frame's `misses` and `phantoms` are exactly the objects that have no match, in the order that you gave them.
+- No miss is within the limit of a phantom.
 - A match becomes a pairing, and nothing else does. It stands until one side matches another, and ends then. Whenever a pairing is within the limit it's matched, whatever else is closer.
 - Consistently renaming the reported ids changes none of the counts, so it never creates a switch. The objects have to stay in the same order.
 - A frame is refused exactly when it has a repeated id or a negative or NaN distance, and then nothing changes.

@@ -98,6 +98,17 @@ pub fn Scorer.add_frame<ReferenceId, ReportId, Reference, Report, E>(
       and result.phantoms == outcome.unmatched_reports(reports, result.matches)
   }
 
+  // No miss is within the limit of a phantom.
+  claim if succeeds {
+    every reference in references {
+      every report in reports {
+        if input.is_within(distance(reference.1, report.1), @limit) {
+          not (result.misses.has(reference.0) and result.phantoms.has(report.0))
+        }
+      }
+    }
+  }
+
   claim if succeeds { outcome.is_one_to_one(result.matches) }
   claim if succeeds {
     every found in result.matches {

@@ -1,6 +1,6 @@
 // A frame whose ids have been replaced by track numbers. Tracks are numbered in the order that they
 // first appear, so nothing that's decided from a Frame can depend on what the ids are.
-import ./assignment { Option, is_allowed, offers }
+import ./assignment { Option, is_allowed, is_maximal, offers }
 import ./matching { Matching }
 
 pub data Frame {
@@ -41,6 +41,7 @@ pub fn Frame.match_objects(self, pairings: Matching) -> Matching {
   claim result.has_shape(@references.size, @reports.size)
   claim is_allowed(result, @options)
   claim @keeps(pairings, result)
+  claim is_maximal(result, @options)
 
   carried = @carry(pairings)
   open_options = List.filled_by(@options.size, row => {
@@ -49,7 +50,31 @@ pub fn Frame.match_objects(self, pairings: Matching) -> Matching {
   })
 
   var matching = assignment.solve(open_options, @reports.size, :most_pairs)
+  spec solved = matching
+  prove every row, partner in solved.column_of {
+    if partner is some(column) {
+      carried.column_of[row] is none and carried.row_of[column] is none
+    }
+  }
+
+  prove every row, nearby in @options {
+    every option in nearby {
+      if carried.column_of[row] is none and carried.row_of.get(option.column) is some(none) {
+        offers(open_options[row], option.column)
+      }
+    }
+  }
+
   for row, partner in carried.column_of {
+    invariant every other, held in matching.column_of {
+      held
+        == if other < row and carried.column_of[other] is not none {
+          carried.column_of[other]
+        } else {
+          solved.column_of[other]
+        }
+    }
+
     invariant matching.has_shape(@references.size, @reports.size) and is_allowed(matching, @options)
     invariant every done in 0..row {
       if carried.column_of[done] is some(column) { matching.column_of[done] == column }

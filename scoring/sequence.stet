@@ -1,5 +1,5 @@
 // All that's remembered from one frame to the next. It has track numbers and no ids.
-import ./assignment { is_allowed }
+import ./assignment { is_allowed, is_maximal }
 import ./frame { Frame }
 import ./history { History }
 import ./matching { Matching }
@@ -29,7 +29,7 @@ pub fn Sequence.add(
 
   claim @has_tracks(reference_tracks, report_tracks)
   claim result.has_shape(frame.references.size, frame.reports.size)
-  claim is_allowed(result, frame.options)
+  claim is_allowed(result, frame.options) and is_maximal(result, frame.options)
   claim frame.keeps(old @pairings, result)
   claim frame.leads_to(result, old @pairings, @pairings)
 
