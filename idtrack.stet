@@ -7,6 +7,7 @@ pub module
 
 part proofs/ids
 
+import ./scoring/assignment { offers }
 import ./scoring/frame { Frame, number_tracks }
 import ./scoring/input
 import ./scoring/matching { Matching }
@@ -165,6 +166,29 @@ pub fn Scorer.add_frame<ReferenceId, ReportId, Reference, Report, E>(
     }
   }
 
+  // No other way to match these objects, by their indexes, keeps those pairings and has more
+  // matches.
+  claim if succeeds {
+    every pairs: List<(Size, Size)> {
+      if assignment.is_one_to_one(pairs)
+          and (every pair in pairs {
+            pair.0 < references.size
+              and pair.1 < reports.size
+              and input.is_within(distance(references[pair.0].1, reports[pair.1].1), @limit)
+          })
+          and (every row, reference in references {
+            every column, report in reports {
+              if (old self).is_paired(reference.0, report.0)
+                  and input.is_within(distance(reference.1, report.1), @limit) {
+                any pair in pairs { pair.0 == row and pair.1 == column }
+              }
+            }
+          }) {
+        pairs.size <= result.matches.size
+      }
+    }
+  }
+
   if input.find_repeat(references) is some(index) { fail FrameError.repeated_reference(index) }
   if input.find_repeat(reports) is some(index) { fail FrameError.repeated_report(index) }
   options = input.measure(references, reports, @limit, distance)
@@ -175,6 +199,14 @@ pub fn Scorer.add_frame<ReferenceId, ReportId, Reference, Report, E>(
     options,
   }
 
+  prove every row, reference in references {
+    every column, report in reports {
+      offers(numbered.options[row], column)
+        == input.is_within(distance(reference.1, report.1), @limit)
+    }
+  }
+
+  proof pairings_have_numbers(old self, @reference_ids, @report_ids, references, reports, numbered)
   matching = @sequence.add(numbered, @reference_ids.size, @report_ids.size)
   described = outcome.describe(references, reports, numbered.options, matching)
   proof pairings_come_from_matches(old self, self, numbered, matching, described.matches)

@@ -59,3 +59,33 @@ proof fn pairings_come_from_matches<ReferenceId: Key + Copy + Owned, ReportId: K
     }
   }
 }
+
+spec fn are_numbered<Id: Key + Copy + Owned, Value>(
+  objects: [(Id, Value)],
+  tracks: [Size],
+  ids: Set<Id>,
+) -> Bool {
+  tracks.size == objects.size
+    and every index, object in objects { ids.position(object.0) == tracks[index] }
+}
+
+proof fn pairings_have_numbers<ReferenceId: Key + Copy + Owned, ReportId: Key + Copy + Owned, Reference, Report>(
+  before: Scorer<ReferenceId, ReportId>,
+  reference_ids: Set<ReferenceId>,
+  report_ids: Set<ReportId>,
+  references: [(ReferenceId, Reference)],
+  reports: [(ReportId, Report)],
+  frame: Frame,
+) {
+  require keeps_numbers(before.reference_ids, reference_ids),
+    keeps_numbers(before.report_ids, report_ids)
+  require are_numbered(references, frame.references, reference_ids)
+  require are_numbered(reports, frame.reports, report_ids)
+
+  claim every row, reference in references {
+    every column, report in reports {
+      before.sequence.pairings.has_pair(frame.references[row], frame.reports[column])
+        == before.is_paired(reference.0, report.0)
+    }
+  }
+}

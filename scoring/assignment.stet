@@ -2,9 +2,9 @@
 // (Jonker and Volgenant). Each row's search only visits the rows that compete with it, so objects
 // that are far apart cost nothing. The graph library's solvers take whole-number costs, which would
 // round distances.
-import ./matching { Matching }
+import ./matching { Matching, paired_rows }
 
-part proofs/search
+part proofs/search, proofs/counting
 
 // A column that a row may have. The cost has to be finite.
 pub data Option { column: Size, cost: F64 }
@@ -73,7 +73,7 @@ type Search {
 pub fn solve(options: [List<Option>], columns: Size, goal: Goal) -> Matching {
   claim result.has_shape(options.size, columns)
   claim is_allowed(result, options)
-  claim if goal is :most_pairs { is_maximal(result, options) }
+  claim if goal is :most_pairs { is_maximal(result, options) and is_largest(result, options) }
 
   var ceiling = largest_cost(options)
   loop {
@@ -92,7 +92,7 @@ pub fn solve(options: [List<Option>], columns: Size, goal: Goal) -> Matching {
 fn solve_below(ceiling: F64, options: [List<Option>], columns: Size, goal: Goal) -> Matching {
   claim result.has_shape(options.size, columns)
   claim is_allowed(result, options)
-  claim if goal is :most_pairs { is_maximal(result, options) }
+  claim if goal is :most_pairs { is_maximal(result, options) and is_largest(result, options) }
 
   var matching = Matching.new(options.size, columns)
   var search = Search {
@@ -117,6 +117,10 @@ fn solve_below(ceiling: F64, options: [List<Option>], columns: Size, goal: Goal)
     search.update_prices()
     proof best_chain_can_be_made(finished, search, row, options, matching)
     search.make_moves(options, edit matching, proof_only(row))
+  }
+
+  prove if goal is :most_pairs { is_largest(matching, options) } by {
+    settled_is_largest(options, matching, search.prices)
   }
 
   matching
@@ -350,5 +354,27 @@ pub spec fn is_maximal(matching: Matching, options: [List<Option>]) -> Bool {
         options.get(row) is some(row_options) and not offers(row_options, column)
       }
     }
+  }
+}
+
+// Whether no row and no column is in two of these pairs, and each is one of the options.
+pub spec fn is_choice(pairs: [(Size, Size)], options: [List<Option>], columns: Int) -> Bool {
+  is_one_to_one(pairs) and every pair in pairs {
+    pair.0 < options.size and pair.1 < columns and offers(options[pair.0], pair.1)
+  }
+}
+
+pub spec fn is_one_to_one(pairs: [(Size, Size)]) -> Bool {
+  every later in 0..pairs.size {
+    every earlier in 0..later {
+      pairs[earlier].0 != pairs[later].0 and pairs[earlier].1 != pairs[later].1
+    }
+  }
+}
+
+// Whether no choice among the options has more pairs.
+pub spec fn is_largest(matching: Matching, options: [List<Option>]) -> Bool {
+  every pairs: List<(Size, Size)> {
+    if is_choice(pairs, options, matching.row_of.size) { pairs.size <= matching.size }
   }
 }

@@ -1,7 +1,9 @@
 // A frame whose ids have been replaced by track numbers. Tracks are numbered in the order that they
 // first appear, so nothing that's decided from a Frame can depend on what the ids are.
-import ./assignment { Option, is_allowed, is_maximal, offers }
-import ./matching { Matching }
+import ./assignment { Option, is_allowed, is_choice, is_largest, is_maximal, offers }
+import ./matching { Matching, paired_rows }
+
+part proofs/carrying
 
 pub data Frame {
   // The track of each row, and of each column.
@@ -42,6 +44,7 @@ pub fn Frame.match_objects(self, pairings: Matching) -> Matching {
   claim is_allowed(result, @options)
   claim @keeps(pairings, result)
   claim is_maximal(result, @options)
+  claim @has_most_matches(pairings, result)
 
   carried = @carry(pairings)
   open_options = List.filled_by(@options.size, row => {
@@ -80,7 +83,16 @@ pub fn Frame.match_objects(self, pairings: Matching) -> Matching {
       if carried.column_of[done] is some(column) { matching.column_of[done] == column }
     }
 
+    invariant matching.size
+      == solved.size + carried.column_of[..row].count(held => held is not none)
+
     if partner is some(column) { matching.pair(row, column) }
+  }
+
+  prove every pairs: List<(Size, Size)> {
+    if @is_rival(pairings, pairs) { pairs.size <= matching.size }
+  } by {
+    rival_is_no_larger(self, pairings, pairs, carried, open_options, solved)
   }
 
   matching
@@ -92,6 +104,7 @@ fn Frame.carry(self, pairings: Matching) -> Matching {
   claim result.has_shape(@references.size, @reports.size)
   claim is_allowed(result, @options)
   claim @keeps(pairings, result)
+  claim @only_keeps(pairings, result)
 
   var carried = Matching.new(@references.size, @reports.size)
   for row, reference in @references {
@@ -161,6 +174,23 @@ pub spec fn Frame.keeps(self, pairings: Matching, matching: Matching) -> Bool {
     every column in 0..@reports.size {
       if @is_carried(pairings, row, column) { matching.has_pair(row, column) }
     }
+  }
+}
+
+// Whether these rows and columns could have been the matches, without breaking a pairing.
+pub spec fn Frame.is_rival(self, pairings: Matching, pairs: [(Size, Size)]) -> Bool {
+  is_choice(pairs, @options, @reports.size) and every row in 0..@references.size {
+    every column in 0..@reports.size {
+      if @is_carried(pairings, row, column) {
+        any pair in pairs { pair.0 == row and pair.1 == column }
+      }
+    }
+  }
+}
+
+pub spec fn Frame.has_most_matches(self, pairings: Matching, matching: Matching) -> Bool {
+  every pairs: List<(Size, Size)> {
+    if @is_rival(pairings, pairs) { pairs.size <= matching.size }
   }
 }
 

@@ -70,3 +70,13 @@ pub spec fn Matching.has_shape(self, rows: Int, columns: Int) -> Bool {
 pub spec fn Matching.has_pair(self, row: Int, column: Int) -> Bool {
   0 <= row < @column_of.size and @column_of[row] is some(partner) and partner == column
 }
+
+// The rows that have a partner.
+pub spec fn paired_rows(partners: [Size?]) -> [Int] {
+  claim result.size == partners.count(partner => partner is not none)
+  claim every row, partner in partners { partner is none or result.has(row) }
+
+  last = partners.last() else return []
+  before = paired_rows(partners[..partners.size - 1])
+  if last is none { before } else { before + [partners.size - 1] }
+}

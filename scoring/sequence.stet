@@ -30,7 +30,7 @@ pub fn Sequence.add(
   claim @has_tracks(reference_tracks, report_tracks)
   claim result.has_shape(frame.references.size, frame.reports.size)
   claim is_allowed(result, frame.options) and is_maximal(result, frame.options)
-  claim frame.keeps(old @pairings, result)
+  claim frame.keeps(old @pairings, result) and frame.has_most_matches(old @pairings, result)
   claim frame.leads_to(result, old @pairings, @pairings)
 
   @pairings.grow_to(reference_tracks, report_tracks)
