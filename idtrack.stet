@@ -8,9 +8,9 @@ pub module
 part proofs/ids
 
 import ./scoring/assignment { offers }
-import ./scoring/frame { Frame, number_tracks }
+import ./scoring/frame { Frame, number_tracks, with_new_ids }
 import ./scoring/input
-import ./scoring/matching { Matching }
+import ./scoring/matching { Matching, paired_rows }
 import ./scoring/outcome
 import ./scoring/scores
 import ./scoring/sequence { Sequence }
@@ -56,6 +56,12 @@ pub fn Scorer.new(limit: F64) -> Scorer<ReferenceId, ReportId> fails InvalidLimi
   claim if succeeds {
     every reference: ReferenceId {
       every report: ReportId { not result.is_paired(reference, report) }
+    }
+  }
+
+  claim if succeeds {
+    every reference: ReferenceId {
+      result.last_report(reference) is none and not result.is_lost(reference)
     }
   }
 
@@ -166,28 +172,20 @@ pub fn Scorer.add_frame<ReferenceId, ReportId, Reference, Report, E>(
     }
   }
 
-  // No other way to match these objects, by their indexes, keeps those pairings and has more
-  // matches.
+  // No other way to match these objects keeps those pairings and has more matches.
+  spec distances =
+    references.map(reference => reports.map(report => distance(reference.1, report.1)))
   claim if succeeds {
-    every pairs: List<(Size, Size)> {
-      if assignment.is_one_to_one(pairs)
-          and (every pair in pairs {
-            pair.0 < references.size
-              and pair.1 < reports.size
-              and input.is_within(distance(references[pair.0].1, reports[pair.1].1), @limit)
-          })
-          and (every row, reference in references {
-            every column, report in reports {
-              if (old self).is_paired(reference.0, report.0)
-                  and input.is_within(distance(reference.1, report.1), @limit) {
-                any pair in pairs { pair.0 == row and pair.1 == column }
-              }
-            }
-          }) {
-        pairs.size <= result.matches.size
-      }
-    }
+    (old self).allows_at_most(result.matches.size, references, reports, distances)
   }
+
+  // A switch is a match with a report other than the reference's last, and a break is a match of a
+  // reference that has been missed since its last.
+  claim if succeeds { @counts_changes(old self, result.matches) }
+  claim if succeeds { @remembers(old self, result) }
+
+  // The ids only serve to number the tracks. The proof about renaming rests on this.
+  claim if succeeds { @is_next(old self, references, reports, distances) }
 
   if input.find_repeat(references) is some(index) { fail FrameError.repeated_reference(index) }
   if input.find_repeat(reports) is some(index) { fail FrameError.repeated_report(index) }
@@ -199,17 +197,14 @@ pub fn Scorer.add_frame<ReferenceId, ReportId, Reference, Report, E>(
     options,
   }
 
-  prove every row, reference in references {
-    every column, report in reports {
-      offers(numbered.options[row], column)
-        == input.is_within(distance(reference.1, report.1), @limit)
-    }
-  }
-
-  proof pairings_have_numbers(old self, @reference_ids, @report_ids, references, reports, numbered)
   matching = @sequence.add(numbered, @reference_ids.size, @report_ids.size)
+  prove @is_next_by(numbered, old self, references, reports, distances)
   described = outcome.describe(references, reports, numbered.options, matching)
   proof pairings_come_from_matches(old self, self, numbered, matching, described.matches)
+  proof pairings_have_numbers(old self, @reference_ids, @report_ids, references, reports, numbered)
+  proof no_rival_has_more(old self, references, reports, distances, numbered, matching)
+  proof changes_are_counted(old self, self, numbered, matching, described.matches)
+  proof tracks_are_remembered(old self, self, numbered, matching, described)
   described
 }
 
@@ -244,4 +239,89 @@ pub fn Scorer.is_paired(self, reference: ReferenceId, report: ReportId) -> Bool 
     and @report_ids.position(report) is some(column)
     and @sequence.pairings.column_of.get(row) is some(some(partner))
     and partner == column
+}
+
+// Whether a frame could have these matches, which are indexes. They have to be one to one and
+// within the limit, and include each pairing that's within the limit.
+spec fn Scorer.allows<ReferenceId, ReportId, Reference, Report>(
+  self,
+  pairs: [(Size, Size)],
+  references: [(ReferenceId, Reference)],
+  reports: [(ReportId, Report)],
+  distances: [List<F64>],
+) -> Bool {
+  assignment.is_one_to_one(pairs)
+    and (every pair in pairs { @is_near(distances, pair.0, pair.1) })
+    and every row, reference in references {
+      every column, report in reports {
+        if @is_paired(reference.0, report.0) and @is_near(distances, row, column) {
+          any pair in pairs { pair.0 == row and pair.1 == column }
+        }
+      }
+    }
+}
+
+spec fn Scorer.allows_at_most<ReferenceId, ReportId, Reference, Report>(
+  self,
+  most: Int,
+  references: [(ReferenceId, Reference)],
+  reports: [(ReportId, Report)],
+  distances: [List<F64>],
+) -> Bool {
+  every pairs: List<(Size, Size)> {
+    if @allows(pairs, references, reports, distances) { pairs.size <= most }
+  }
+}
+
+spec fn Scorer.is_near(self, distances: [List<F64>], row: Int, column: Int) -> Bool {
+  distances.get(row)?.get(column) is some(distance) and input.is_within(distance, @limit)
+}
+
+// The report that a reference last matched, which `remembers` defines.
+spec fn Scorer.last_report(self, reference: ReferenceId) -> ReportId? {
+  track = try @sequence.history.last_report(try @reference_ids.position(reference))
+  @report_ids.keys().get(track)
+}
+
+// Whether a reference has been missed since its last match, which `remembers` defines.
+spec fn Scorer.is_lost(self, reference: ReferenceId) -> Bool {
+  @reference_ids.position(reference) is some(track) and @sequence.history.is_lost(track)
+}
+
+// Whether the scorer knows each reference's last report and whether it's lost, after one more
+// frame.
+spec fn Scorer.remembers(
+  self,
+  before: Scorer<ReferenceId, ReportId>,
+  frame: FrameResult<ReferenceId, ReportId>,
+) -> Bool {
+  (every found in frame.matches {
+    @last_report(found.reference) == found.report and not @is_lost(found.reference)
+  })
+    and every reference: ReferenceId {
+      if not outcome.has_reference(frame.matches, reference) {
+        @last_report(reference) == before.last_report(reference)
+          and @is_lost(reference)
+            == if frame.misses.has(reference) {
+              before.last_report(reference) is not none
+            } else {
+              before.is_lost(reference)
+            }
+      }
+    }
+}
+
+spec fn Scorer.is_switch(self, found: Match<ReferenceId, ReportId>) -> Bool {
+  @last_report(found.reference) is some(former) and former != found.report
+}
+
+// Whether the switches and breaks since `before` are those among these matches.
+spec fn Scorer.counts_changes(
+  self,
+  before: Scorer<ReferenceId, ReportId>,
+  matches: [Match<ReferenceId, ReportId>],
+) -> Bool {
+  @scores().switches == before.scores().switches + matches.count(found => before.is_switch(found))
+    and @scores().breaks
+      == before.scores().breaks + matches.count(found => before.is_lost(found.reference))
 }

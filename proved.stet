@@ -1,8 +1,7 @@
 // This file is only here for its proofs. Generic code is proved for the types and functions that
 // it's called with, and this makes those calls.
 import ./idtrack { FrameResult, Scorer, Scores, TrackPairing }
-import ./scoring/frame { Frame, are_distinct, number_tracks, with_new_ids }
-import ./scoring/input
+import ./scoring/frame { Frame, are_distinct, with_new_ids }
 
 // A reference's value is its distance to each report, and a report's value is its index there. So
 // this stands for every distance function that gives one answer for a pair.
@@ -55,14 +54,10 @@ fn add_to_both(
     names,
   )
 
-  // Both scorers turn the frame into the same track numbers and the same options.
-  tracks = track_numbers(plain.report_ids, frame.reports)
-  renamed_tracks = track_numbers(renamed.report_ids, reports)
-  prove every index in 0..reports.size { tracks[index] == renamed_tracks[index] }
-  prove identical(tracks, renamed_tracks)
-
-  options = input.measure(frame.references, frame.reports, plain.limit, look_up)
-  renamed_options = input.measure(frame.references, reports, renamed.limit, look_up)
+  spec distances =
+    frame.references.map(reference => frame.reports.map(report => look_up(reference.1, report.1)))
+  spec renamed_distances =
+    frame.references.map(reference => reports.map(report => look_up(reference.1, report.1)))
   prove every reference in frame.references {
     identical(
       frame.reports.map(report => look_up(reference.1, report.1)),
@@ -70,33 +65,54 @@ fn add_to_both(
     )
   }
 
-  prove identical(options, renamed_options)
+  prove identical(distances, renamed_distances)
 
-  // So both of their sequences take the same step.
-  numbered = Frame {
-    references: track_numbers(plain.reference_ids, frame.references),
-    reports: tracks,
-    options,
-  }
-
-  var expected = copy plain.sequence
   plain.add_frame(frame.references, frame.reports, look_up)
-  _ = expected.add(numbered, plain.reference_ids.size, plain.report_ids.size)
-  prove identical(expected, plain.sequence)
-
   renamed.add_frame(frame.references, reports, look_up)
-  prove are_renamed(renamed.report_ids.keys(), plain.report_ids.keys(), names)
-  prove renamed.report_ids.size == plain.report_ids.size
-  prove identical(renamed.reference_ids, plain.reference_ids)
-  prove identical(expected, renamed.sequence)
+  proof both_take_one_step(old plain, plain, old renamed, renamed, frame, reports, distances, names)
 }
 
-fn track_numbers<Id: Key + Copy + Owned, Value>(
-  known: Set<Id>,
-  objects: [(Id, Value)],
-) -> List<Size> {
-  var ids = copy known
-  number_tracks(edit ids, objects)
+// Both scorers turn the frame into the same track numbers and the same options.
+proof fn both_take_one_step(
+  plain_before: Scorer<Text, Size>,
+  plain: Scorer<Text, Size>,
+  renamed_before: Scorer<Text, Size>,
+  renamed: Scorer<Text, Size>,
+  frame: AnyFrame,
+  reports: [(Size, Size)],
+  distances: [List<F64>],
+  names: [Size],
+) {
+  require identical(plain_before.sequence, renamed_before.sequence),
+    identical(plain.limit, renamed.limit)
+  require plain.reference_ids.keys() == renamed.reference_ids.keys()
+  require are_renamed(renamed.report_ids.keys(), plain.report_ids.keys(), names)
+  require reports.size == frame.reports.size
+  require every index, report in frame.reports { names.get(report.0) == reports[index].0 }
+  require plain.is_next(plain_before, frame.references, frame.reports, distances)
+  require renamed.is_next(renamed_before, frame.references, reports, distances)
+
+  claim identical(plain.sequence, renamed.sequence)
+
+  prove every one: Frame {
+    every other: Frame {
+      if plain.is_next_by(one, plain_before, frame.references, frame.reports, distances)
+          and renamed.is_next_by(other, renamed_before, frame.references, reports, distances) {
+        identical(plain.sequence, renamed.sequence)
+      }
+    }
+  } by {
+    prove every row, reference in frame.references {
+      renamed.reference_ids.keys()[one.references[row]] == reference.0
+    }
+
+    prove every row in 0..frame.references.size { one.references[row] == other.references[row] }
+    prove identical(one.references, other.references)
+    prove every index in 0..reports.size { one.reports[index] == other.reports[index] }
+    prove identical(one.reports, other.reports)
+    prove identical(one.options, other.options)
+    prove identical(one, other)
+  }
 }
 
 proof fn new_ids_are_renamed(
@@ -125,7 +141,7 @@ proof fn new_ids_are_renamed(
 spec fn is_renamed(renamed: Scorer<Text, Size>, plain: Scorer<Text, Size>, names: [Size]) -> Bool {
   identical(renamed.limit, plain.limit)
     and identical(renamed.sequence, plain.sequence)
-    and identical(renamed.reference_ids, plain.reference_ids)
+    and renamed.reference_ids.keys() == plain.reference_ids.keys()
     and are_renamed(renamed.report_ids.keys(), plain.report_ids.keys(), names)
 }
 

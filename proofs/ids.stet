@@ -89,3 +89,142 @@ proof fn pairings_have_numbers<ReferenceId: Key + Copy + Owned, ReportId: Key + 
     }
   }
 }
+
+proof fn counts_agree<A: Exact, B: Exact>(xs: [A], f: fn(A) -> Bool, ys: [B], g: fn(B) -> Bool) {
+  require xs.size == ys.size, every index, x in xs { f(x) == g(ys[index]) }
+
+  claim xs.count(f) == ys.count(g)
+
+  if xs.size > 0 { counts_agree(xs[..xs.size - 1], f, ys[..ys.size - 1], g) }
+}
+
+proof fn changes_are_counted<ReferenceId: Key + Copy + Owned, ReportId: Key + Copy + Owned>(
+  before: Scorer<ReferenceId, ReportId>,
+  after: Scorer<ReferenceId, ReportId>,
+  frame: Frame,
+  matching: Matching,
+  matches: [Match<ReferenceId, ReportId>],
+) {
+  spec rows = paired_rows(matching.column_of)
+  spec history = before.sequence.history
+
+  require keeps_numbers(before.reference_ids, after.reference_ids)
+  require keeps_numbers(before.report_ids, after.report_ids)
+  require after.sequence.history.counts_changes(history, frame, matching, rows)
+  require matches.size == rows.size
+  require every index, row in rows { after.names(matches[index], frame, matching, row) }
+
+  claim after.counts_changes(before, matches)
+
+  counts_agree(
+    matches,
+    found => before.is_switch(found),
+    rows,
+    row => history.would_switch(row, frame, matching),
+  )
+  counts_agree(
+    matches,
+    found => before.is_lost(found.reference),
+    rows,
+    row => history.would_rejoin(row, frame),
+  )
+}
+
+proof fn tracks_are_remembered<ReferenceId: Key + Copy + Owned, ReportId: Key + Copy + Owned>(
+  before: Scorer<ReferenceId, ReportId>,
+  after: Scorer<ReferenceId, ReportId>,
+  frame: Frame,
+  matching: Matching,
+  described: FrameResult<ReferenceId, ReportId>,
+) {
+  require keeps_numbers(before.reference_ids, after.reference_ids)
+  require keeps_numbers(before.report_ids, after.report_ids)
+  require matching.has_shape(frame.references.size, frame.reports.size)
+  require after.sequence.history.follows(
+    before.sequence.history, frame, matching, frame.references.size,
+  )
+  require after.names_all(described.matches, frame, matching)
+  require every reference: ReferenceId {
+    described.misses.has(reference) == any row, track in frame.references {
+      after.reference_ids.position(reference) == track and matching.column_of[row] is none
+    }
+  }
+
+  claim after.remembers(before, described)
+}
+
+// Whether a frame's options are those of these distances.
+spec fn is_measured(frame: Frame, distances: [List<F64>], limit: F64) -> Bool {
+  distances.size == frame.options.size and every row, nearby in frame.options {
+    distances[row].size == frame.reports.size <= 1 << 56
+      and identical(nearby, input.within_limit(distances[row], limit))
+  }
+}
+
+proof fn no_rival_has_more<ReferenceId: Key + Copy + Owned, ReportId: Key + Copy + Owned, Reference, Report>(
+  before: Scorer<ReferenceId, ReportId>,
+  references: [(ReferenceId, Reference)],
+  reports: [(ReportId, Report)],
+  distances: [List<F64>],
+  frame: Frame,
+  matching: Matching,
+) {
+  require frame.is_valid(),
+    frame.references.size == references.size,
+    frame.reports.size == reports.size
+  require is_measured(frame, distances, before.limit)
+  require frame.has_most_matches(before.sequence.pairings, matching)
+  require every row, reference in references {
+    every column, report in reports {
+      before.sequence.pairings.has_pair(frame.references[row], frame.reports[column])
+        == before.is_paired(reference.0, report.0)
+    }
+  }
+
+  claim before.allows_at_most(matching.size, references, reports, distances)
+
+  prove every row, nearby in frame.options {
+    every column in 0..reports.size {
+      offers(nearby, column) == before.is_near(distances, row, column)
+    }
+  }
+
+  prove every pairs: List<(Size, Size)> {
+    if before.allows(pairs, references, reports, distances) {
+      frame.is_rival(before.sequence.pairings, pairs)
+    }
+  }
+}
+
+// Whether `frame` is these objects by their track numbers, and the scorer is `before` with it
+// added.
+internal spec fn Scorer.is_next_by<ReferenceId, ReportId, Reference, Report>(
+  self,
+  frame: Frame,
+  before: Scorer<ReferenceId, ReportId>,
+  references: [(ReferenceId, Reference)],
+  reports: [(ReportId, Report)],
+  distances: [List<F64>],
+) -> Bool {
+  are_numbered(references, frame.references, @reference_ids)
+    and are_numbered(reports, frame.reports, @report_ids)
+    and is_measured(frame, distances, @limit)
+    and before.sequence.can_add(frame, @reference_ids.size, @report_ids.size)
+    and before.sequence.with_frame(frame, @reference_ids.size, @report_ids.size) returns _
+    and identical(
+      before.sequence.with_frame(frame, @reference_ids.size, @report_ids.size),
+      @sequence,
+    )
+}
+
+internal spec fn Scorer.is_next<ReferenceId, ReportId, Reference, Report>(
+  self,
+  before: Scorer<ReferenceId, ReportId>,
+  references: [(ReferenceId, Reference)],
+  reports: [(ReportId, Report)],
+  distances: [List<F64>],
+) -> Bool {
+  @reference_ids.keys() == with_new_ids(before.reference_ids.keys(), references)
+    and @report_ids.keys() == with_new_ids(before.report_ids.keys(), reports)
+    and any frame: Frame { @is_next_by(frame, before, references, reports, distances) }
+}

@@ -1,7 +1,7 @@
 // Follows each track from one frame's matches to the next, and records what went wrong.
 import ./assignment { cost_of }
 import ./frame { Frame }
-import ./matching { Matching }
+import ./matching { Matching, paired_rows }
 import ./scores { Scores }
 import ./swaps { Swap }
 import ./timeline { Timeline }
@@ -25,17 +25,32 @@ pub fn History.new() -> History { History {} }
 
 // Makes room for this many reference tracks.
 pub fn History.grow_to(edit self, references: Size) {
+  claim identical(self, History { ..old self, references: @references })
+  claim @references.size == max(references, old @references.size)
+  claim every track: Size {
+    @last_report(track) == (old self).last_report(track)
+      and @is_lost(track) == (old self).is_lost(track)
+  }
+
   @references.grow_to(references, ReferenceTrack {})
 }
 
 pub fn History.record(edit self, frame: Frame, matching: Matching, swaps: [Swap]) {
-  proved require matching.has_shape(frame.references.size, frame.reports.size)
+  proved require frame.is_valid(), matching.has_shape(frame.references.size, frame.reports.size)
 
   claim @scores.matches == old @scores.matches + matching.size
   claim @scores.references == old @scores.references + frame.references.size
   claim @scores.reports == old @scores.reports + frame.reports.size
 
+  claim @references.size == old @references.size
+  claim @follows(old self, frame, matching, frame.references.size)
+  claim @counts_changes(old self, frame, matching, paired_rows(matching.column_of))
+
   for row, partner in matching.column_of {
+    invariant @references.size == old @references.size
+    invariant @follows(old self, frame, matching, row)
+    invariant @counts_changes(old self, frame, matching, paired_rows(matching.column_of[..row]))
+
     if partner is some(column) {
       @scores.total_distance += cost_of(frame.options[row], column)
       @record_match(frame.references[row], frame.reports[column])
@@ -93,4 +108,71 @@ fn History.record_phantoms(edit self, frame: Frame, matching: Matching) {
       @timeline.add_lasting(@scores.frames, :phantom(report))
     }
   }
+}
+
+pub spec fn History.last_report(self, reference: Int) -> Size? {
+  @references.get(reference)?.last_report
+}
+
+pub spec fn History.is_lost(self, reference: Int) -> Bool {
+  @references.get(reference) is some(track) and track.is_lost
+}
+
+pub spec fn History.has_tracks(self, references: Int, reports: Int) -> Bool {
+  @references.size == references and every track in @references {
+    if track.last_report is some(report) { report < reports }
+  }
+}
+
+// The reported track that this row has matched.
+pub spec fn report_of(row: Int, frame: Frame, matching: Matching) -> Size? {
+  if matching.column_of.get(row) is some(some(column)) { frame.reports.get(column) } else { none }
+}
+
+// Whether the tracks of the first rows have moved on from `before`, and no other track has.
+pub spec fn History.follows(
+  self,
+  before: History,
+  frame: Frame,
+  matching: Matching,
+  rows: Int,
+) -> Bool {
+  (every row, track in frame.references {
+    if row < rows {
+      if report_of(row, frame, matching) is some(report) {
+        @last_report(track) == report and not @is_lost(track)
+      } else {
+        @last_report(track) == before.last_report(track)
+          and @is_lost(track) == (before.last_report(track) is not none)
+      }
+    }
+  })
+    and every track: Size {
+      (any row, listed in frame.references { row < rows and listed == track })
+        or (@last_report(track) == before.last_report(track)
+          and @is_lost(track) == before.is_lost(track))
+    }
+}
+
+pub spec fn History.would_switch(self, row: Int, frame: Frame, matching: Matching) -> Bool {
+  frame.references.get(row) is some(track)
+    and @last_report(track) is some(former)
+    and report_of(row, frame, matching) != former
+}
+
+pub spec fn History.would_rejoin(self, row: Int, frame: Frame) -> Bool {
+  frame.references.get(row) is some(track) and @is_lost(track)
+}
+
+// Whether the switches and breaks since `before` are those of these matched rows.
+pub spec fn History.counts_changes(
+  self,
+  before: History,
+  frame: Frame,
+  matching: Matching,
+  rows: [Int],
+) -> Bool {
+  @scores.switches
+      == before.scores.switches + rows.count(row => before.would_switch(row, frame, matching))
+    and @scores.breaks == before.scores.breaks + rows.count(row => before.would_rejoin(row, frame))
 }

@@ -1,7 +1,7 @@
 // Puts a frame's matching in terms of the caller's ids.
 import ./assignment
 import ./input
-import ./matching { Matching }
+import ./matching { Matching, paired_rows }
 
 pub data Match<ReferenceId, ReportId> { reference: ReferenceId, report: ReportId, distance: F64 }
 
@@ -40,6 +40,18 @@ pub fn describe<ReferenceId: Key + Copy + Owned, ReportId: Key + Copy + Owned, R
     }
   }
 
+  claim every index, row in paired_rows(matching.column_of) {
+    describes(result.matches[index], row, references, reports, options, matching)
+  }
+
+  claim every row, reference in references {
+    result.misses.has(reference.0) == (matching.column_of[row] is none)
+  }
+
+  claim every column, report in reports {
+    result.phantoms.has(report.0) == (matching.row_of[column] is none)
+  }
+
   claim result.misses == unmatched_references(references, result.matches)
   claim result.phantoms == unmatched_reports(reports, result.matches)
 
@@ -47,6 +59,10 @@ pub fn describe<ReferenceId: Key + Copy + Owned, ReportId: Key + Copy + Owned, R
   for row, partner in matching.column_of {
     invariant outcome.matches.size == matching.column_of[..row].count(each => each is not none)
     invariant outcome.matches.size + outcome.misses.size == row
+    invariant every index, done in paired_rows(matching.column_of[..row]) {
+      describes(outcome.matches[index], done, references, reports, options, matching)
+    }
+
     invariant outcome.misses == ids_without_partner(references[..row], matching.column_of)
     invariant every found in outcome.matches {
       any done in 0..row {

@@ -2,7 +2,7 @@
 import ./assignment { is_allowed, is_maximal }
 import ./frame { Frame }
 import ./history { History }
-import ./matching { Matching }
+import ./matching { Matching, paired_rows }
 import ./swaps { SwapFinder }
 import ./whole_tracks { Overlaps }
 
@@ -23,15 +23,15 @@ pub fn Sequence.add(
   reference_tracks: Size,
   report_tracks: Size,
 ) -> Matching {
-  proved require frame.is_valid()
-  proved require @pairings.column_of.size <= reference_tracks,
-    @pairings.row_of.size <= report_tracks
+  proved require @can_add(frame, reference_tracks, report_tracks)
 
   claim @has_tracks(reference_tracks, report_tracks)
   claim result.has_shape(frame.references.size, frame.reports.size)
   claim is_allowed(result, frame.options) and is_maximal(result, frame.options)
   claim frame.keeps(old @pairings, result) and frame.has_most_matches(old @pairings, result)
   claim frame.leads_to(result, old @pairings, @pairings)
+  claim @history.follows(old @history, frame, result, frame.references.size)
+  claim @history.counts_changes(old @history, frame, result, paired_rows(result.column_of))
 
   @pairings.grow_to(reference_tracks, report_tracks)
   @history.grow_to(reference_tracks)
@@ -47,5 +47,32 @@ pub fn Sequence.add(
 
 // Whether it has a place for just this many tracks of each side.
 pub spec fn Sequence.has_tracks(self, references: Int, reports: Int) -> Bool {
-  @pairings.has_shape(references, reports)
+  @pairings.has_shape(references, reports) and @history.has_tracks(references, reports)
+}
+
+pub spec fn Sequence.can_add(
+  self,
+  frame: Frame,
+  reference_tracks: Int,
+  report_tracks: Int,
+) -> Bool {
+  frame.is_valid()
+    and @has_tracks(@pairings.column_of.size, @pairings.row_of.size)
+    and @pairings.column_of.size <= reference_tracks
+    and @pairings.row_of.size <= report_tracks
+    and every track in frame.reports { track < report_tracks }
+}
+
+// What `add` would make of this sequence. It's for claims, which can't edit one.
+pub fn Sequence.with_frame(
+  self,
+  frame: Frame,
+  reference_tracks: Size,
+  report_tracks: Size,
+) -> Sequence {
+  proved require @can_add(frame, reference_tracks, report_tracks)
+
+  var next = copy self
+  _ = next.add(frame, reference_tracks, report_tracks)
+  next
 }
