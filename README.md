@@ -78,7 +78,7 @@ The last is the slowest that we've found, and not a bound. `pair_tracks()` uses 
 - A frame has as many matches as it can without breaking a pairing. So no miss is within the limit of a phantom.
 - A match becomes a pairing, and nothing else does. It stands until one side matches another, and ends then. Whenever a pairing is within the limit it's matched, whatever else is closer.
 - `switches` counts exactly the matches whose reference last matched a different report, and `breaks` exactly those whose reference has been missed since its last match.
-- Consistently renaming the reported ids changes none of the counts, so it never creates a switch. The objects have to stay in the same order.
+- Consistently renaming the reported ids changes nothing in the scores, the timeline or the pairing of whole tracks but those names, so it never creates a switch. The objects have to stay in the same order.
 - A frame is refused exactly when it has a repeated id or a negative or NaN distance, and then nothing changes.
 - No track is in two of the pairs of whole tracks.
 

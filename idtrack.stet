@@ -226,8 +226,9 @@ pub fn Scorer.timeline(self) -> List<Event<ReferenceId, ReportId>> {
 pub fn Scorer.pair_tracks(self) -> TrackPairing<ReferenceId, ReportId> {
   claim whole_tracks.is_one_to_one(result.pairs)
 
+  pairs = @sequence.overlaps.best_pairs(@report_ids.size)
   TrackPairing {
-    pairs: @sequence.overlaps.best_pairs(@reference_ids, @report_ids),
+    pairs: whole_tracks.with_ids(pairs, @reference_ids, @report_ids),
     references: @scores().references,
     reports: @scores().reports,
   }

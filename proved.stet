@@ -1,6 +1,6 @@
 // This file is only here for its proofs. Generic code is proved for the types and functions that
 // it's called with, and this makes those calls.
-import ./idtrack { FrameResult, Scorer, Scores, TrackPairing }
+import ./idtrack { Event, FrameResult, Scorer, Scores, TrackPairing }
 import ./scoring/frame { Frame, are_distinct, with_new_ids }
 
 // A reference's value is its distance to each report, and a report's value is its index there. So
@@ -17,12 +17,28 @@ pub fn pair_any_tracks(scorer: Scorer<Text, Size>) -> TrackPairing<Text, Size> {
   scorer.pair_tracks()
 }
 
-// Scores a sequence as it is, and again with each reported id replaced by `names[id]`. The scores
-// are the same, so the renaming can't have created a switch.
-pub fn score_with_both_names(limit: F64, frames: [AnyFrame], names: [Size]) -> (Scores, Scores) {
+// All that a scorer says about a sequence.
+pub data Summary {
+  scores: Scores,
+  timeline: List<Event<Text, Size>>,
+  tracks: TrackPairing<Text, Size>,
+}
+
+fn summarize(scorer: Scorer<Text, Size>) -> Summary {
+  Summary { scores: scorer.scores(), timeline: scorer.timeline(), tracks: scorer.pair_tracks() }
+}
+
+// Scores a sequence as it is, and again with each reported id replaced by `names[id]`. Nothing
+// differs but the names, so the renaming can't have created a switch.
+pub fn score_with_both_names(limit: F64, frames: [AnyFrame], names: [Size]) -> (Summary, Summary) {
   proved require are_distinct(names)
 
-  claim if succeeds { identical(result.0, result.1) }
+  claim if succeeds { identical(result.0.scores, result.1.scores) }
+  claim if succeeds {
+    is_renamed_timeline(result.1.timeline, result.0.timeline, names)
+  }
+
+  claim if succeeds { is_renamed_pairing(result.1.tracks, result.0.tracks, names) }
 
   var plain = Scorer<Text, Size>.new(limit), renamed = Scorer<Text, Size>.new(limit)
   for frame in frames {
@@ -32,7 +48,7 @@ pub fn score_with_both_names(limit: F64, frames: [AnyFrame], names: [Size]) -> (
     add_to_both(edit plain, edit renamed, frame, names)
   }
 
-  (plain.scores(), renamed.scores())
+  (summarize(plain), summarize(renamed))
 }
 
 fn add_to_both(
@@ -148,4 +164,47 @@ spec fn is_renamed(renamed: Scorer<Text, Size>, plain: Scorer<Text, Size>, names
 spec fn are_renamed(renamed: [Size], ids: [Size], names: [Size]) -> Bool {
   renamed.size == ids.size
     and every index, id in ids { id < names.size and names[id] == renamed[index] }
+}
+
+spec fn is_renamed_timeline(
+  renamed: [Event<Text, Size>],
+  plain: [Event<Text, Size>],
+  names: [Size],
+) -> Bool {
+  renamed.size == plain.size
+    and every index, event in plain { is_renamed_event(renamed[index], event, names) }
+}
+
+spec fn is_renamed_event(
+  renamed: Event<Text, Size>,
+  plain: Event<Text, Size>,
+  names: [Size],
+) -> Bool {
+  renamed.first_frame == plain.first_frame
+    and renamed.last_frame == plain.last_frame
+    and match plain.kind {
+      :gap(_) | :rejoined(_) | :swap(_, _) => renamed.kind == plain.kind
+      :switch(reference, former, report) => renamed.kind is :switch(same, from, to)
+        and same == reference
+        and names.get(former) == from
+        and names.get(report) == to
+      :phantom(report) => renamed.kind is :phantom(name) and names.get(report) == name
+      :duplicate(report, reference) =>
+        renamed.kind is :duplicate(name, same) and same == reference and names.get(report) == name
+    }
+}
+
+spec fn is_renamed_pairing(
+  renamed: TrackPairing<Text, Size>,
+  plain: TrackPairing<Text, Size>,
+  names: [Size],
+) -> Bool {
+  renamed.references == plain.references
+    and renamed.reports == plain.reports
+    and renamed.pairs.size == plain.pairs.size
+    and every index, pair in plain.pairs {
+      renamed.pairs[index].reference == pair.reference
+        and names.get(pair.report) == renamed.pairs[index].report
+        and renamed.pairs[index].shared_frames == pair.shared_frames
+    }
 }

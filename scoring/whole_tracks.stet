@@ -46,37 +46,39 @@ pub fn Overlaps.record(edit self, frame: Frame) {
   }
 }
 
-// The pairs that share the most frames in all. The sets give each track number's id.
-pub fn Overlaps.best_pairs<ReferenceId: Key + Copy + Owned, ReportId: Key + Copy + Owned>(
-  self,
-  references: Set<ReferenceId>,
-  reports: Set<ReportId>,
-) -> List<TrackPair<ReferenceId, ReportId>> {
+// The pairs that share the most frames in all, with track numbers for ids.
+pub fn Overlaps.best_pairs(self, reports: Size) -> List<TrackPair<Size, Size>> {
   claim is_one_to_one(result)
 
   // Each shared frame is a gain, and so a negative cost.
   options =
     @shared.map(counts => counts.map((column, frames) => Option { column, cost: -F64(frames) }))
-  matching = assignment.solve(options, reports.size, :least_cost)
+  matching = assignment.solve(options, reports, :least_cost)
 
-  var pairs = List<TrackPair<ReferenceId, ReportId>>()
+  var pairs = List<TrackPair<Size, Size>>()
   for row, partner in matching.column_of {
     invariant every pair in pairs {
-      references.position(pair.reference) is some(done)
-        and done < row
-        and reports.position(pair.report) is some(column)
-        and matching.has_pair(done, column)
+      pair.reference < row and matching.has_pair(pair.reference, pair.report)
     }
 
     column = partner else continue
-    pairs.push(TrackPair {
-      reference: references.key_at(row),
-      report: reports.key_at(column),
-      shared_frames: @shared[row][column],
-    })
+    pairs.push(TrackPair { reference: row, report: column, shared_frames: @shared[row][column] })
   }
 
   pairs
+}
+
+// The pairs, with each track number replaced by the id at that position.
+pub fn with_ids<ReferenceId: Key + Copy + Owned, ReportId: Key + Copy + Owned>(
+  pairs: [TrackPair<Size, Size>],
+  references: Set<ReferenceId>,
+  reports: Set<ReportId>,
+) -> List<TrackPair<ReferenceId, ReportId>> {
+  pairs.map(pair => TrackPair {
+    reference: references.key_at(pair.reference),
+    report: reports.key_at(pair.report),
+    shared_frames: pair.shared_frames,
+  })
 }
 
 // Whether no track is in two of the pairs.
