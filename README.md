@@ -77,7 +77,8 @@ The last is the slowest that we've found, and not a bound. `pair_tracks()` uses 
 - Matches plus misses equal the references, and matches plus phantoms equal the reports, in each frame and in the totals. A frame's `misses` and `phantoms` are exactly the objects that have no match, in the order that you gave them.
 - A frame has as many matches as it can without breaking a pairing. So no miss is within the limit of a phantom.
 - A match becomes a pairing, and nothing else does. It stands until one side matches another, and ends then. Whenever a pairing is within the limit it's matched, whatever else is closer.
-- `switches` counts exactly the matches whose reference last matched a different report, and `breaks` exactly those whose reference has been missed since its last match.
+- `switches` counts exactly the matches whose reference last matched a different report, and `breaks` exactly those whose reference has been missed since its last match. `duplicates` counts exactly the phantoms that are within the limit of a reference.
+- The timeline has as many switches, breaks and swaps as the scores count.
 - Consistently renaming the reported ids changes nothing in the scores, the timeline or the pairing of whole tracks but those names, so it never creates a switch. The objects have to stay in the same order.
 - A frame is refused exactly when it has a repeated id or a negative or NaN distance, and then nothing changes.
 - No track is in two of the pairs of whole tracks.
@@ -86,6 +87,6 @@ The proofs are checked for text reference ids and whole-number reported ids, wit
 
 ## What's only tested
 - That those matches have the least total distance, and that the pairing of whole tracks is the best. Both are compared with trying every possibility, and the solver also with the graph library's. Sums of distances are floats, so "least" is to within the rounding of the total, even where other distances are far larger.
-- The counts of swaps and duplicates, and the timeline. They're compared with a slow model on random, crowded sequences.
+- What counts as a swap, and the rest of the timeline: each event's ids and frames, and their order. They're compared with a slow model on random, crowded sequences.
 - The ratios, and that a failure of your distance function changes nothing.
 - Large inputs, of up to a million frames or 2,000 objects in a frame (test/large.stet), and the two slow frames above (test/hard_frames.stet). Their answers are checked, and their times are only printed.

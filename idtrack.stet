@@ -8,7 +8,7 @@ pub module
 part proofs/ids
 
 import ./scoring/assignment { offers }
-import ./scoring/frame { Frame, number_tracks, with_new_ids }
+import ./scoring/frame { Frame, is_near_any, number_tracks, with_new_ids }
 import ./scoring/input
 import ./scoring/matching { Matching, paired_rows }
 import ./scoring/outcome
@@ -184,6 +184,12 @@ pub fn Scorer.add_frame<ReferenceId, ReportId, Reference, Report, E>(
   claim if succeeds { @counts_changes(old self, result.matches) }
   claim if succeeds { @remembers(old self, result) }
 
+  // A duplicate is a phantom that's within the limit of some reference.
+  claim if succeeds {
+    @scores().duplicates
+      == (old self).scores().duplicates + @duplicates_among(result.phantoms, reports, distances)
+  }
+
   // The ids only serve to number the tracks. The proof about renaming rests on this.
   claim if succeeds { @is_next(old self, references, reports, distances) }
 
@@ -203,6 +209,7 @@ pub fn Scorer.add_frame<ReferenceId, ReportId, Reference, Report, E>(
   proof pairings_come_from_matches(old self, self, numbered, matching, described.matches)
   proof pairings_have_numbers(old self, @reference_ids, @report_ids, references, reports, numbered)
   proof no_rival_has_more(old self, references, reports, distances, numbered, matching)
+  proof duplicates_are_counted(self, described.phantoms, reports, distances, numbered, matching)
   proof changes_are_counted(old self, self, numbered, matching, described.matches)
   proof tracks_are_remembered(old self, self, numbered, matching, described)
   described
@@ -218,6 +225,8 @@ pub fn Scorer.scores(self) -> Scores {
 
 // Everything that has gone wrong so far, in order of its first frame.
 pub fn Scorer.timeline(self) -> List<Event<ReferenceId, ReportId>> {
+  claim timeline.agrees_with(result, @scores())
+
   @sequence.history.timeline.with_ids(@reference_ids, @report_ids)
 }
 
@@ -276,6 +285,19 @@ spec fn Scorer.allows_at_most<ReferenceId, ReportId, Reference, Report>(
 
 spec fn Scorer.is_near(self, distances: [List<F64>], row: Int, column: Int) -> Bool {
   distances.get(row)?.get(column) is some(distance) and input.is_within(distance, @limit)
+}
+
+spec fn Scorer.duplicates_among<ReferenceId, ReportId, Report>(
+  self,
+  phantoms: [ReportId],
+  reports: [(ReportId, Report)],
+  distances: [List<F64>],
+) -> Int {
+  range_list(0, reports.size).count(column => {
+    reports.get(column) is some(report)
+      and phantoms.has(report.0)
+      and any row in 0..distances.size { @is_near(distances, row, column) }
+  })
 }
 
 // The report that a reference last matched, which `remembers` defines.

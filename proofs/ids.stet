@@ -228,3 +228,26 @@ internal spec fn Scorer.is_next<ReferenceId, ReportId, Reference, Report>(
     and @report_ids.keys() == with_new_ids(before.report_ids.keys(), reports)
     and any frame: Frame { @is_next_by(frame, before, references, reports, distances) }
 }
+
+proof fn duplicates_are_counted<ReferenceId: Key + Copy + Owned, ReportId: Key + Copy + Owned, Report>(
+  scorer: Scorer<ReferenceId, ReportId>,
+  phantoms: [ReportId],
+  reports: [(ReportId, Report)],
+  distances: [List<F64>],
+  frame: Frame,
+  matching: Matching,
+) {
+  require frame.reports.size == reports.size, matching.row_of.size == reports.size
+  require is_measured(frame, distances, scorer.limit)
+  require every column, report in reports {
+    phantoms.has(report.0) == (matching.row_of[column] is none)
+  }
+
+  claim scorer.duplicates_among(phantoms, reports, distances)
+    == frame.duplicates(matching, reports.size)
+
+  prove every column in 0..reports.size {
+    is_near_any(frame.options, column)
+      == any row in 0..distances.size { scorer.is_near(distances, row, column) }
+  }
+}

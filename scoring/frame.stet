@@ -131,10 +131,34 @@ pub fn Frame.update_pairings(self, matching: Matching, edit pairings: Matching) 
 
 // For each column, the nearest row that's within the limit. The first one wins a tie.
 pub fn Frame.nearest_rows(self) -> List<Size?> {
+  claim result.size == @reports.size
+  claim every column, row in result { (row is not none) == is_near_any(@options, column) }
+
   var nearest: List<Size?> = List.filled(@reports.size, none)
   var distances = List.filled(@reports.size, F64.infinity())
   for row, nearby in @options {
-    for option in nearby {
+    invariant nearest.size == @reports.size and distances.size == @reports.size
+    invariant every column, found in nearest {
+      (found is not none) == is_near_any(@options[..row], column)
+        and if found is none {
+          distances[column] == F64.infinity()
+        } else {
+          distances[column] < F64.infinity()
+        }
+    }
+
+    for index, option in nearby {
+      invariant nearest.size == @reports.size and distances.size == @reports.size
+      invariant every column, found in nearest {
+        (found is not none)
+            == (is_near_any(@options[..row], column) or is_near(nearby[..index], column))
+          and if found is none {
+            distances[column] == F64.infinity()
+          } else {
+            distances[column] < F64.infinity()
+          }
+      }
+
       if option.cost < distances[option.column] {
         distances[option.column] = option.cost
         nearest[option.column] = row
@@ -225,4 +249,18 @@ pub spec fn are_distinct(tracks: [Size]) -> Bool {
   every later in 0..tracks.size {
     every earlier in 0..later { tracks[earlier] != tracks[later] }
   }
+}
+
+spec fn is_near(nearby: [Option], column: Int) -> Bool {
+  any option in nearby { option.column == column and option.cost < F64.infinity() }
+}
+
+pub spec fn is_near_any(options: [List<Option>], column: Int) -> Bool {
+  any nearby in options { is_near(nearby, column) }
+}
+
+// How many of the first columns have no match, though some row is within the limit.
+pub spec fn Frame.duplicates(self, matching: Matching, columns: Int) -> Int {
+  range_list(0, columns)
+    .count(column => matching.row_of.get(column) is some(none) and is_near_any(@options, column))
 }

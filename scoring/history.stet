@@ -4,7 +4,7 @@ import ./frame { Frame }
 import ./matching { Matching, paired_rows }
 import ./scores { Scores }
 import ./swaps { Swap }
-import ./timeline { Timeline }
+import ./timeline { Timeline, agrees_with }
 
 type ReferenceTrack {
   // The report that it last matched, even if that has since moved on to another reference.
@@ -20,6 +20,7 @@ pub type History {
 }
   claim @scores.matches + @scores.misses == @scores.references
   claim @scores.matches + @scores.phantoms == @scores.reports
+  claim agrees_with(@timeline.events, @scores)
 
 pub fn History.new() -> History { History {} }
 
@@ -42,6 +43,8 @@ pub fn History.record(edit self, frame: Frame, matching: Matching, swaps: [Swap]
   claim @scores.references == old @scores.references + frame.references.size
   claim @scores.reports == old @scores.reports + frame.reports.size
 
+  claim @scores.duplicates
+    == old @scores.duplicates + frame.duplicates(matching, frame.reports.size)
   claim @references.size == old @references.size
   claim @follows(old self, frame, matching, frame.references.size)
   claim @counts_changes(old self, frame, matching, paired_rows(matching.column_of))
@@ -60,13 +63,13 @@ pub fn History.record(edit self, frame: Frame, matching: Matching, swaps: [Swap]
   }
 
   for swap in swaps {
+    @scores.swaps += 1
     @timeline.add(@scores.frames, :swap(swap.first, swap.second))
   }
 
   @record_phantoms(frame, matching)
 
   @scores.frames += 1
-  @scores.swaps += swaps.size
   @scores.references += frame.references.size
   @scores.reports += frame.reports.size
   @scores.matches += matching.size
@@ -96,7 +99,20 @@ fn History.record_miss(edit self, reference: Size) {
 }
 
 fn History.record_phantoms(edit self, frame: Frame, matching: Matching) {
+  proved require matching.has_shape(frame.references.size, frame.reports.size)
+
+  claim identical(self, History {
+    ..old self,
+    timeline: @timeline,
+    scores: Scores { ..old @scores, duplicates: @scores.duplicates },
+  })
+
+  claim @scores.duplicates
+    == old @scores.duplicates + frame.duplicates(matching, frame.reports.size)
+
   for column, nearest in frame.nearest_rows() {
+    invariant @scores.duplicates == old @scores.duplicates + frame.duplicates(matching, column)
+
     if matching.row_of[column] is not none { continue }
     report = frame.reports[column]
 

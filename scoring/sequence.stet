@@ -32,6 +32,8 @@ pub fn Sequence.add(
   claim frame.leads_to(result, old @pairings, @pairings)
   claim @history.follows(old @history, frame, result, frame.references.size)
   claim @history.counts_changes(old @history, frame, result, paired_rows(result.column_of))
+  claim @history.scores.duplicates
+    == old @history.scores.duplicates + frame.duplicates(result, frame.reports.size)
 
   @pairings.grow_to(reference_tracks, report_tracks)
   @history.grow_to(reference_tracks)

@@ -1,4 +1,5 @@
 // What went wrong, and when.
+import ./scores { Scores }
 
 // Frames are numbered from 0, in the order that they were added. A gap, a phantom or a duplicate
 // that goes on through consecutive frames is one event, and any other event is in a single frame.
@@ -41,7 +42,7 @@ Event<ReferenceId: Shown, ReportId: Shown> is Shown {
 
 // The events so far, with track numbers for ids, in the order that they began.
 pub type Timeline {
-  events: List<Event<Size, Size>> = [],
+  pub readonly events: List<Event<Size, Size>> = [],
   // The index of the latest event of each lasting kind.
   latest: Map<EventKind<Size, Size>, Size> = Map(),
 }
@@ -83,4 +84,14 @@ pub fn Timeline.with_ids<ReferenceId: Key + Copy + Owned, ReportId: Key + Copy +
 
     Event { first_frame: event.first_frame, last_frame: event.last_frame, kind }
   })
+}
+
+// Whether there's an event for each switch, break and swap that the scores count.
+pub spec fn agrees_with<ReferenceId, ReportId>(
+  events: [Event<ReferenceId, ReportId>],
+  scores: Scores,
+) -> Bool {
+  events.count(event => event.kind is :switch(_, _, _)) == scores.switches
+    and events.count(event => event.kind is :rejoined(_)) == scores.breaks
+    and events.count(event => event.kind is :swap(_, _)) == scores.swaps
 }
