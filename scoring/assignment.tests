@@ -131,6 +131,23 @@ test "it agrees with the graph library on tables too large to try in full" (seed
   expect total_cost(costs, matching) + F64(unpaired * forbidden) == F64(expected)
 }
 
+test "with any number of pairs, it agrees with the graph library on large tables" (seed: u64) {
+  (rows, columns) = each((25, 25), (15, 30), (30, 15))
+  top = each(3, 1000)
+  gains = random_table(seed, rows, columns, top)
+  costs = gains.map(row => row.map(cell => cell.map(gain => -gain)))
+  matching = solve(options_of(costs), columns, :least_cost)
+
+  // To the library, a forbidden pair is one that gains nothing.
+  flat = gains.flat_map(row => row.map(cell => u32(top - (cell?.to_int() else 0))))
+  var expected = 0
+  for row, partner in graph.min_cost_assignment(rows, columns, flat) {
+    if partner is some(column) { expected += top - flat[row * columns + column] }
+  }
+
+  expect total_cost(gains, matching) == F64(expected)
+}
+
 test "costs that round give the least total to within rounding" (seed: u64) {
   whole = random_table(seed, 20, 20, 8)
   tenths = whole.map(row => row.map(cell => cell.map(cost => cost * 0.1 + 0.7)))
@@ -138,4 +155,13 @@ test "costs that round give the least total to within rounding" (seed: u64) {
   rounded = solve(options_of(tenths), 20, :most_pairs)
   expect rounded.size == exact.size
   expect total_cost(whole, rounded) == total_cost(whole, exact)
+}
+
+test "costs near the largest float give the least total, as small ones do" (seed: u64) {
+  small = random_table(seed, 20, 20, 8)
+  huge = small.map(row => row.map(cell => cell.map(cost => (cost + 8.0) * 2.0.powi(1020))))
+  exact = solve(options_of(small), 20, :most_pairs)
+  scaled = solve(options_of(huge), 20, :most_pairs)
+  expect scaled.size == exact.size
+  expect total_cost(small, scaled) == total_cost(small, exact)
 }

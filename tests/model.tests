@@ -233,6 +233,47 @@ test "renaming the reports changes nothing but the names" (seed: u64) {
     == plain.pair_tracks().pairs.map(pair => (pair.reference, "#{names[pair.report - 10]}"))
 }
 
+test "renaming the references changes nothing but the names" (seed: u64) {
+  var plain = Scorer<Int, Int>.new(limit), renamed = Scorer<Int, Int>.new(limit)
+  for shot in random_shots(seed) {
+    references = shot.references.map(((id, place)) => (2 - id, place))
+    expected = pairs_of(plain.add_frame(shot.references, shot.reports, apart))
+    found = pairs_of(renamed.add_frame(references, shot.reports, apart))
+    expect found == expected.map(((reference, report)) => (2 - reference, report))
+  }
+
+  expect renamed.scores() == plain.scores()
+  expect renamed.pair_tracks().pairs.map(pair => (pair.reference, pair.report))
+    == plain.pair_tracks().pairs.map(pair => (2 - pair.reference, pair.report))
+}
+
+data OffTheLine {}
+
+fn apart_on_the_line(a: F64, b: F64) -> F64 {
+  if b < 0.0 { fail OffTheLine {} }
+  apart(a, b)
+}
+
+test "frames whose distance function fails leave no trace" (seed: u64) {
+  var plain = Scorer<Int, Int>.new(limit), troubled = Scorer<Int, Int>.new(limit)
+  others = random_shots(seed +% 1)
+  for index, shot in random_shots(seed) {
+    // The failure comes last in its row, after some distances have been measured.
+    expect troubled.add_frame(
+      others[index].references + [(7, 0.0)],
+      others[index].reports + [(17, -1.0)],
+      apart_on_the_line,
+    ) fails OffTheLine {}
+
+    expect troubled.add_frame(shot.references, shot.reports, apart_on_the_line)
+      == plain.add_frame(shot.references, shot.reports, apart)
+  }
+
+  expect troubled.scores() == plain.scores()
+  expect troubled.timeline() == plain.timeline()
+  expect troubled.pair_tracks() == plain.pair_tracks()
+}
+
 test "the references under other names get a perfect score" (seed: u64) {
   var scorer = Scorer<Int, Int>.new(limit)
   for shot in random_shots(seed) {
