@@ -204,7 +204,6 @@ pub fn Scorer.add_frame<ReferenceId, ReportId, Reference, Report, E>(
   }
 
   matching = @sequence.add(numbered, @reference_ids.size, @report_ids.size)
-  prove @is_next_by(numbered, old self, references, reports, distances)
   described = outcome.describe(references, reports, numbered.options, matching)
   proof pairings_come_from_matches(old self, self, numbered, matching, described.matches)
   proof pairings_have_numbers(old self, @reference_ids, @report_ids, references, reports, numbered)

@@ -74,12 +74,6 @@ fn add_to_both(
     frame.references.map(reference => frame.reports.map(report => look_up(reference.1, report.1)))
   spec renamed_distances =
     frame.references.map(reference => reports.map(report => look_up(reference.1, report.1)))
-  prove every reference in frame.references {
-    identical(
-      frame.reports.map(report => look_up(reference.1, report.1)),
-      reports.map(report => look_up(reference.1, report.1)),
-    )
-  }
 
   prove identical(distances, renamed_distances)
 

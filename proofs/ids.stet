@@ -182,18 +182,6 @@ proof fn no_rival_has_more<ReferenceId: Key + Copy + Owned, ReportId: Key + Copy
   }
 
   claim before.allows_at_most(matching.size, references, reports, distances)
-
-  prove every row, nearby in frame.options {
-    every column in 0..reports.size {
-      offers(nearby, column) == before.is_near(distances, row, column)
-    }
-  }
-
-  prove every pairs: List<(Size, Size)> {
-    if before.allows(pairs, references, reports, distances) {
-      frame.is_rival(before.sequence.pairings, pairs)
-    }
-  }
 }
 
 // Whether `frame` is these objects by their track numbers, and the scorer is `before` with it

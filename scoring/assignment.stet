@@ -108,8 +108,7 @@ fn solve_below(ceiling: F64, options: [List<Option>], columns: Size, goal: Goal)
   }
 
   for row in 0..options.size {
-    invariant matching.has_shape(options.size, columns) and is_allowed(matching, options)
-    invariant search.is_ready(columns) and search.wants_most() == (goal is :most_pairs)
+    // The prices always show why no more of the rows so far could be paired.
     invariant if search.wants_most() { is_settled(row, options, matching, search.prices) }
 
     search.run(row, options, matching)
@@ -207,7 +206,6 @@ fn Search.update_prices(edit self) {
   claim every column, price in @prices { price.left_out == (old self).next_price(column) }
 
   for index, column in @reached {
-    invariant @prices.size == old @prices.size
     invariant every other, price in @prices {
       price.left_out
         == if @reached[..index].has(other) {
@@ -275,14 +273,6 @@ fn Search.try_options(
   claim if @wants_most() and is_confined(options[row], @prices) { @finds_nothing_open(old self) }
 
   for index, option in options[row] {
-    invariant @is_ready(matching.row_of.size) and @extends(old self)
-    invariant if @wants_most() { @has_sound_moves(new_row, options, matching) }
-    invariant if @wants_most() { @has_sound_queue() }
-    invariant if @wants_most() { @has_tried(options[row][..index]) }
-    invariant if @wants_most() and is_confined(options[row], @prices) {
-      @finds_nothing_open(old self)
-    }
-
     cost = so_far.plus(@net_cost(option.column, option.cost))
     if not cost.is_below(@best_cost) { continue }
 

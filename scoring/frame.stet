@@ -138,17 +138,8 @@ pub fn Frame.nearest_rows(self) -> List<Size?> {
   var distances = List.filled(@reports.size, F64.infinity())
   for row, nearby in @options {
     invariant nearest.size == @reports.size and distances.size == @reports.size
-    invariant every column, found in nearest {
-      (found is not none) == is_near_any(@options[..row], column)
-        and if found is none {
-          distances[column] == F64.infinity()
-        } else {
-          distances[column] < F64.infinity()
-        }
-    }
 
     for index, option in nearby {
-      invariant nearest.size == @reports.size and distances.size == @reports.size
       invariant every column, found in nearest {
         (found is not none)
             == (is_near_any(@options[..row], column) or is_near(nearby[..index], column))

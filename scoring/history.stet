@@ -50,7 +50,6 @@ pub fn History.record(edit self, frame: Frame, matching: Matching, swaps: [Swap]
   claim @counts_changes(old self, frame, matching, paired_rows(matching.column_of))
 
   for row, partner in matching.column_of {
-    invariant @references.size == old @references.size
     invariant @follows(old self, frame, matching, row)
     invariant @counts_changes(old self, frame, matching, paired_rows(matching.column_of[..row]))
 

@@ -29,7 +29,6 @@ pub fn find_repeat<Id: Key + Copy, Value>(objects: [(Id, Value)]) -> Size? {
 
   var seen = Set<Id>()
   for index, object in objects {
-    invariant every earlier in 0..index { seen.has(objects[earlier].0) }
     invariant every id in seen {
       any earlier in 0..index { objects[earlier].0 == id }
     }

@@ -59,9 +59,6 @@ pub fn describe<ReferenceId: Key + Copy + Owned, ReportId: Key + Copy + Owned, R
   for row, partner in matching.column_of {
     invariant outcome.matches.size == matching.column_of[..row].count(each => each is not none)
     invariant outcome.matches.size + outcome.misses.size == row
-    invariant every index, done in paired_rows(matching.column_of[..row]) {
-      describes(outcome.matches[index], done, references, reports, options, matching)
-    }
 
     invariant outcome.misses == ids_without_partner(references[..row], matching.column_of)
     invariant every found in outcome.matches {
@@ -95,10 +92,6 @@ pub fn describe<ReferenceId: Key + Copy + Owned, ReportId: Key + Copy + Owned, R
     invariant outcome.phantoms == ids_without_partner(reports[..column], matching.row_of)
 
     if partner is none { outcome.phantoms.push(reports[column].0) }
-  }
-
-  prove every row, reference in references {
-    has_reference(outcome.matches, reference.0) == (matching.column_of[row] is not none)
   }
 
   prove every column, report in reports {
