@@ -119,7 +119,7 @@ pub fn Scorer.add_frame<ReferenceId, ReportId, Reference, Report, E>(
   claim if succeeds { outcome.is_one_to_one(result.matches) }
   claim if succeeds {
     every found in result.matches {
-      found.distance <= @limit and any reference in references {
+      input.is_within(found.distance, @limit) and any reference in references {
         any report in reports {
           found.reference == reference.0
             and found.report == report.0
@@ -129,8 +129,7 @@ pub fn Scorer.add_frame<ReferenceId, ReportId, Reference, Report, E>(
     }
   }
 
-  // A match becomes a pairing, which lasts while neither side has a match, and is matched again
-  // whenever it's within the limit.
+  // A match becomes a pairing, which lasts while neither side has a match.
   claim if succeeds {
     every found in result.matches { @is_paired(found.reference, found.report) }
   }
@@ -159,6 +158,7 @@ pub fn Scorer.add_frame<ReferenceId, ReportId, Reference, Report, E>(
     }
   }
 
+  // A pairing is matched again whenever it's within the limit.
   claim if succeeds {
     every reference in references {
       every report in reports {

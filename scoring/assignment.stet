@@ -193,6 +193,14 @@ fn Search.run(edit self, new_row: Size, options: [List<Option>], matching: Match
     held_cost = @net_cost(queued.column, cost_of(options[holder], queued.column))
     so_far = route.cost.minus(held_cost)
     @try_ending(so_far.plus(@penalty), route.last_move)
+
+    // The holder is the only row that can now move and hasn't been tried.
+    prove if @wants_most() {
+      every row, row_options in options {
+        if row != holder and @can_move(row, new_row, matching) { @has_tried(row_options) }
+      }
+    }
+
     @try_options(holder, so_far, options, matching, proof_only(new_row))
   }
 }
