@@ -9,9 +9,9 @@
 ## Rules that must always hold
 1. In a frame, no reference and no report is matched twice, and no match is beyond the limit.
 2. Nothing goes uncounted: matches plus misses equal the references, and matches plus phantoms equal the reports.
-3. A pairing that is still within the limit is never broken for a closer newcomer.
-4. The rest of a frame gets as many matches as it can, at the least total distance.
-5. Consistently renaming the reported ids changes no score, so it never creates a switch.
+3. A pairing comes only from a match, and one that is still within the limit is never broken for a closer newcomer.
+4. The rest of a frame gets as many matches as it can, at the least total distance, to within the rounding of that total. So no miss is within the limit of a phantom.
+5. Consistently renaming the reported ids changes only those names in the scores, the timeline and the pairing of whole tracks, so it never creates a switch.
 6. Whole tracks are paired one to one, and no other pairing shares more frames.
 7. A frame that is refused leaves the scores as they were.
 

@@ -67,13 +67,13 @@ Your distance function is called for every reference with every report. After th
 |-|-|
 | Each object has one partner within the limit | 3 ms |
 | All are new and within the limit of each other, and both sides are scattered over one square | 0.2 to 0.6 s |
-| The same, but the reports are scattered over the next square along | 4 to 5 s |
-| The same, but reference i is (i + 1000 - j)² from report j | 13 to 18 s |
+| The same, but the reports are scattered over the next square along | 3 to 5 s |
+| The same, but reference i is (i + 1000 - j)² from report j | 10 to 18 s |
 
-The last is the slowest that we've found, and not a bound. `pair_tracks()` uses the same solver, on the tracks that were ever within the limit of each other.
+The last is the slowest that we've found, and not a bound. If some distance within the limit is over a thousand times the total that was found, those objects are assigned again, so that its rounding can't hide the small ones. `pair_tracks()` uses the same solver, on the tracks that were ever within the limit of each other.
 
 ## What's proved
-- In a frame, matching is one to one, and no match is beyond the limit.
+- In a frame, matching is one to one, and no match is beyond the limit or at an infinite distance.
 - Matches plus misses equal the references, and matches plus phantoms equal the reports, in each frame and in the totals. A frame's `misses` and `phantoms` are exactly the objects that have no match, in the order that you gave them.
 - A frame has as many matches as it can without breaking a pairing. So no miss is within the limit of a phantom.
 - A match becomes a pairing, and nothing else does. It stands until one side matches another, and ends then. Whenever a pairing is within the limit it's matched, whatever else is closer.
@@ -85,8 +85,15 @@ The last is the slowest that we've found, and not a bound. `pair_tracks()` uses 
 
 The proofs are checked for text reference ids and whole-number reported ids, with any distance function that can't fail and always gives one answer for a pair (proved.stet). They cover calls that return: that no call panics or runs forever is only tested.
 
+Where they stop:
+- They count a frame's matches, and say nothing of which of the largest matchings is chosen.
+- The proof about renaming compares two runs. It doesn't say that either one's timeline or pairing of whole tracks is right, and it doesn't cover what `add_frame` returns.
+- The solver relies on its sums never being NaN. That's checked at run time, and it would panic if one were. Distances up to the largest float are tested.
+
 ## What's only tested
-- That those matches have the least total distance, and that the pairing of whole tracks is the best. Both are compared with trying every possibility, and the solver also with the graph library's. Sums of distances are floats, so "least" is to within the rounding of the total, even where other distances are far larger.
+- That a frame's new matches have the least total distance, and that the pairing of whole tracks is the best. Both are compared with trying every possibility, and the solver also with the graph library's. Sums of distances are floats, so "least" is to within the rounding of the total, even where other distances are far larger.
 - What counts as a swap, and the rest of the timeline: each event's ids and frames, and their order. They're compared with a slow model on random, crowded sequences.
-- The ratios, and that a failure of your distance function changes nothing.
+- The frames that two tracks share, the count of frames, the total distance and the ratios.
+- That renaming the reports changes only the names in each frame's matches, and that renaming the references changes no score.
+- That a failure of your distance function changes nothing.
 - Large inputs, of up to a million frames or 2,000 objects in a frame (test/large.stet), and the two slow frames above (test/hard_frames.stet). Their answers are checked, and their times are only printed.
