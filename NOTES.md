@@ -1,19 +1,18 @@
 # Notes
 
 ## Open questions about the spec
-- **Does a pairing outlast a gap?** The spec only says that valid pairings are carried forward. Here a pairing stands until one of its two sides is matched with another, however long either is missing or out of reach.
-- **Is every change of identity a "swap"?** The spec says both "switch" and "swap". Here a switch is one reference changing its reported id, and a swap is two references exchanging theirs, which is two switches. Both are counted.
-- **What does "least cost" mean when not everything can be matched?** Matching nothing would cost least. Here it's as many matches as possible, and then the least total distance.
-- **What is a "duplicate"?** Here it's a spare report within the limit of a reference that another report has matched. An id that's listed twice in one frame is refused.
+None.
 
 ## Rules that must always hold
 1. In a frame, no reference and no report is matched twice, and no match is beyond the limit.
 2. Nothing goes uncounted: matches plus misses equal the references, and matches plus phantoms equal the reports.
-3. A pairing comes only from a match, and one that is still within the limit is never broken for a closer newcomer.
-4. The rest of a frame gets as many matches as it can, at the least total distance, to within the rounding of that total. So no miss is within the limit of a phantom.
+3. A pairing comes only from a match, and one that is still within the limit is never broken for a closer newcomer. It outlasts a gap, however long, and stands until one of its two sides matches another.
+4. The rest of a frame gets as many matches as it can, and then the least total distance, to within the rounding of that total. So no miss is within the limit of a phantom.
 5. Consistently renaming the reported ids changes only those names in the scores, the timeline and the pairing of whole tracks, so it never creates a switch.
 6. Whole tracks are paired one to one, and no other pairing shares more frames.
-7. A frame that is refused leaves the scores as they were.
+7. A frame that is refused leaves the scores as they were. One that lists an id twice on one side is refused.
+8. Switches and swaps are both counted. A switch is one reference changing its reported id. A swap is two references exchanging theirs, and is also two switches.
+9. A duplicate is a spare report within the limit of a matched reference.
 
 ## Other rules
 - A reference that isn't listed in a frame isn't missed there, so its absence isn't a gap or a break.
