@@ -1,0 +1,127 @@
+#!/bin/sh
+# Checks that new programs which add the package can be proved and released.
+set -eu
+. test/support/new_program.sh
+
+# Prints the inside of the README's code block that has this language.
+readme_block() {
+  awk -v fence='```' -v language="$1" '
+    $0 == fence { inside = 0 }
+    inside
+    $0 == fence language { inside = 1 }' "$package/README.md"
+}
+
+# Both kinds of id are whole numbers, and the values are points in a plane.
+expect_release whole_number_ids 'matches 1' <<'END'
+import lab/idtrack { Scorer }
+
+data Point { x: F64, y: F64 }
+
+fn apart(a: Point, b: Point) -> F64 {
+  ((a.x - b.x) * (a.x - b.x) + (a.y - b.y) * (a.y - b.y)).sqrt()
+}
+
+fn main() {
+  var scorer = Scorer<Int, Int>.new(limit: 1.0)
+  scorer.add_frame([(7, Point { x: 0.0, y: 0.0 })], [(1, Point { x: 0.1, y: 0.0 })], apart)
+  Console.print("matches {scorer.scores().matches}")
+}
+END
+
+# Both kinds of id are text, and the values are points in a plane.
+expect_release text_ids 'matches 1' <<'END'
+import lab/idtrack { Scorer }
+
+data Point { x: F64, y: F64 }
+
+fn apart(a: Point, b: Point) -> F64 {
+  ((a.x - b.x) * (a.x - b.x) + (a.y - b.y) * (a.y - b.y)).sqrt()
+}
+
+fn main() {
+  var scorer = Scorer<Text, Text>.new(limit: 1.0)
+  scorer.add_frame([("ann", Point { x: 0.0, y: 0.0 })], [("1", Point { x: 0.1, y: 0.0 })], apart)
+  Console.print("matches {scorer.scores().matches}")
+}
+END
+
+# The values are boxes, and the distance is 1 minus their intersection over their union.
+expect_release boxes 'matches 1, total distance 0.25' <<'END'
+import lab/idtrack { Scorer }
+
+data Bounds { left: F64, top: F64, right: F64, bottom: F64 }
+
+fn Bounds.area(self) -> F64 { max(@right - @left, 0.0) * max(@bottom - @top, 0.0) }
+
+fn apart(a: Bounds, b: Bounds) -> F64 {
+  intersection = Bounds {
+    left: max(a.left, b.left),
+    top: max(a.top, b.top),
+    right: min(a.right, b.right),
+    bottom: min(a.bottom, b.bottom),
+  }.area()
+
+  max(1.0 - intersection / (a.area() + b.area() - intersection), 0.0)
+}
+
+fn main() {
+  var scorer = Scorer<Int, Int>.new(limit: 0.5)
+  reference = Bounds { left: 0.0, top: 0.0, right: 4.0, bottom: 4.0 }
+  report = Bounds { left: 0.0, top: 0.0, right: 4.0, bottom: 3.0 }
+  scorer.add_frame([(7, reference)], [(1, report)], apart)
+  scores = scorer.scores()
+  Console.print("matches {scores.matches}, total distance {scores.total_distance}")
+}
+END
+
+# The distance indexes a table with no check of its own, so it could panic.
+expect_release table 'matches 2' <<'END'
+import lab/idtrack { Scorer }
+
+fn look_up(row: List<F64>, column: Int) -> F64 { row[column] }
+
+fn main() {
+  var scorer = Scorer<Text, Int>.new(limit: 1.0)
+  references: List<(Text, List<F64>)> = [("ann", [0.2, 5.0]), ("bo", [4.0, 0.1])]
+  scorer.add_frame(references, [(1, 0), (2, 1)], look_up)
+  Console.print("matches {scorer.scores().matches}")
+}
+END
+
+# The distance can fail, with an error of the program's own.
+expect_release failing_distance 'matches 1' <<'END'
+import lab/idtrack { Scorer }
+
+data NegativePlace { place: F64 }
+
+fn apart(reference: F64, report: F64) -> F64 {
+  if report < 0.0 { fail NegativePlace { place: report } }
+  (reference - report).abs()
+}
+
+fn main() {
+  var scorer = Scorer<Text, Int>.new(limit: 1.0)
+  scorer.add_frame([("ann", 0.0)], [(1, 0.25)], apart)
+  Console.print("matches {scorer.scores().matches}")
+}
+END
+
+# A report's id is a record.
+expect_release record_ids 'matches 1' <<'END'
+import lab/idtrack { Scorer }
+
+data Tag { camera: Int, number: Int }
+
+fn apart(a: F64, b: F64) -> F64 { (a - b).abs() }
+
+fn main() {
+  var scorer = Scorer<Text, Tag>.new(limit: 1.0)
+  scorer.add_frame([("ann", 0.0)], [(Tag { camera: 2, number: 1 }, 0.25)], apart)
+  Console.print("matches {scorer.scores().matches}")
+}
+END
+
+# The README's example prints what the README shows.
+expect_release readme "$(readme_block text)" <<END
+$(readme_block stet)
+END
