@@ -3,6 +3,14 @@
 set -eu
 . test/support/new_program.sh
 
+# None of these programs has a claim, so there should be nothing to prove. Any claim that the package
+# left to them would be proved afresh for each user's types and distance, and might fail for some.
+expect_plain_release() {
+  expect_release "$1" "$2"
+  stet prove --json 2> /dev/null | grep -q '"claims":\[\]' \
+    || fail "$1 has to prove some of the package's claims. Has a pub function a \`proved require\`?"
+}
+
 # Prints the inside of the README's code block that has this language.
 readme_block() {
   awk -v fence='```' -v language="$1" '
@@ -12,7 +20,7 @@ readme_block() {
 }
 
 # Both kinds of id are whole numbers, and the values are points in a plane.
-expect_release whole_number_ids 'matches 1' <<'END'
+expect_plain_release whole_number_ids 'matches 1' <<'END'
 import lab/idtrack { Scorer }
 
 data Point { x: F64, y: F64 }
@@ -29,7 +37,7 @@ fn main() {
 END
 
 # Both kinds of id are text, and the values are points in a plane.
-expect_release text_ids 'matches 1' <<'END'
+expect_plain_release text_ids 'matches 1' <<'END'
 import lab/idtrack { Scorer }
 
 data Point { x: F64, y: F64 }
@@ -46,7 +54,7 @@ fn main() {
 END
 
 # The values are boxes, and the distance is 1 minus their intersection over their union.
-expect_release boxes 'matches 1, total distance 0.25' <<'END'
+expect_plain_release boxes 'matches 1, total distance 0.25' <<'END'
 import lab/idtrack { Scorer }
 
 data Bounds { left: F64, top: F64, right: F64, bottom: F64 }
@@ -75,7 +83,7 @@ fn main() {
 END
 
 # The distance indexes a table with no check of its own, so it could panic.
-expect_release table 'matches 2' <<'END'
+expect_plain_release table 'matches 2' <<'END'
 import lab/idtrack { Scorer }
 
 fn look_up(row: List<F64>, column: Int) -> F64 { row[column] }
@@ -89,7 +97,7 @@ fn main() {
 END
 
 # The distance can fail, with an error of the program's own.
-expect_release failing_distance 'matches 1' <<'END'
+expect_plain_release failing_distance 'matches 1' <<'END'
 import lab/idtrack { Scorer }
 
 data NegativePlace { place: F64 }
@@ -107,7 +115,7 @@ fn main() {
 END
 
 # A report's id is a record.
-expect_release record_ids 'matches 1' <<'END'
+expect_plain_release record_ids 'matches 1' <<'END'
 import lab/idtrack { Scorer }
 
 data Tag { camera: Int, number: Int }
@@ -122,6 +130,66 @@ fn main() {
 END
 
 # The README's example prints what the README shows.
-expect_release readme "$(readme_block text)" <<END
+expect_plain_release readme "$(readme_block text)" <<END
 $(readme_block stet)
+END
+
+# The distance has effects, which no claim about it could cover.
+expect_plain_release effects 'measuring
+matches 1, calls 1' <<'END'
+import lab/idtrack { Scorer }
+
+fn main() {
+  var scorer = Scorer<Int, Int>.new(limit: 1.0), calls = 0
+  scorer.add_frame([(7, 0.0)], [(1, 0.25)], (a, b) => {
+    calls += 1
+    Console.print("measuring")
+    (a - b).abs()
+  })
+
+  Console.print("matches {scorer.scores().matches}, calls {calls}")
+}
+END
+
+# Every call is made, with many kinds of id, and with values that borrow or can't be copied.
+expect_plain_release every_call '[true, true, true, true, true]' <<'END'
+must only panic explicitly
+
+import lab/idtrack { Scorer }
+
+type Tag = ear(Int) | collar(Text)
+type Serial = distinct u64
+type Channel = Int where 0 <= it < 16
+unique type Sample { place: F64 }
+data Reading { sensor: Str, place: F32 }
+
+fn is_tracked<A: Key + Copy + Owned, B: Key + Copy + Owned>(reference: A, report: B) -> Bool {
+  var scorer = Scorer<A, B>.new(limit: F64.infinity())
+  frame = scorer.add_frame(
+    [(reference, Sample { place: 0.0 })],
+    [(report, Reading { sensor: "left", place: 0.5 })],
+    (a, b) => (a.place - b.place).abs(),
+  )
+
+  scores = scorer.scores()
+  tracks = scorer.pair_tracks()
+  frame.matches.size == 1
+    and scorer.is_paired(reference, report)
+    and scorer.timeline().is_empty()
+    and scores.mean_distance() == 0.5
+    and [scores.accuracy(), scores.precision(), scores.recall()].all(ratio => ratio == 1.0)
+    and [tracks.f1(), tracks.precision(), tracks.recall()].all(ratio => ratio == 1.0)
+}
+
+fn main() {
+  results = [
+    is_tracked<u8, Bool>(1, true),
+    is_tracked<Tag, (Int, Text)>(:ear(1), (1, "a")),
+    is_tracked<List<u8>, Char>([1], 'a'),
+    is_tracked<Serial, Channel>(Serial(1), 1),
+    is_tracked<Int?, [u8; 4]>(none, [0; 4]),
+  ]
+
+  Console.print("{results}")
+}
 END
