@@ -13,6 +13,7 @@ None.
 7. A frame that is refused leaves the scores as they were. One that lists an id twice on one side is refused.
 8. Switches and swaps are both counted. A switch is one reference changing its reported id. A swap is two references exchanging theirs, and is also two switches.
 9. A duplicate is a spare report within the limit of a matched reference.
+10. A program that uses the package as the README allows can be proved and released, with only what adding the package copies into it. So no `pub` function that it can reach has a `proved require`, which every user's release would have to prove. Write `claim if …` instead.
 
 ## Other rules
 - A reference that isn't listed in a frame isn't missed there, so its absence isn't a gap or a break.

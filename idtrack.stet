@@ -203,6 +203,8 @@ pub fn Scorer.add_frame<ReferenceId, ReportId, Reference, Report, E>(
     options,
   }
 
+  // Sequence.add's claims depend on this.
+  prove @sequence.can_add(numbered, @reference_ids.size, @report_ids.size)
   matching = @sequence.add(numbered, @reference_ids.size, @report_ids.size)
   described = outcome.describe(references, reports, numbered.options, matching)
   proof pairings_come_from_matches(old self, self, numbered, matching, described.matches)

@@ -11,7 +11,7 @@ pub data Frame {
   reports: List<Size>,
   // For each row, the columns that are within the limit.
   options: List<List<Option>>,
-}
+} where options.size == references.size
 
 // Returns each object's track number, which is its id's position in `known`. New ids are added.
 pub fn number_tracks<Id: Key + Copy + Owned, Value>(
@@ -38,13 +38,11 @@ pub fn number_tracks<Id: Key + Copy + Owned, Value>(
 // Matches rows with columns. `pairings` is between tracks, and each one that's within the limit is
 // kept. The objects that are left are assigned at least cost.
 pub fn Frame.match_objects(self, pairings: Matching) -> Matching {
-  proved require @is_valid()
-
   claim result.has_shape(@references.size, @reports.size)
   claim is_allowed(result, @options)
-  claim @keeps(pairings, result)
+  claim if @is_valid() { @keeps(pairings, result) }
   claim is_maximal(result, @options)
-  claim @has_most_matches(pairings, result)
+  claim if @is_valid() { @has_most_matches(pairings, result) }
 
   carried = @carry(pairings)
   open_options = List.filled_by(@options.size, row => {
@@ -90,7 +88,7 @@ pub fn Frame.match_objects(self, pairings: Matching) -> Matching {
   }
 
   prove every pairs: List<(Size, Size)> {
-    if @is_rival(pairings, pairs) { pairs.size <= matching.size }
+    if @is_valid() and @is_rival(pairings, pairs) { pairs.size <= matching.size }
   } by {
     rival_is_no_larger(self, pairings, pairs, carried, open_options, solved)
   }
@@ -99,11 +97,9 @@ pub fn Frame.match_objects(self, pairings: Matching) -> Matching {
 }
 
 fn Frame.carry(self, pairings: Matching) -> Matching {
-  proved require @is_valid()
-
   claim result.has_shape(@references.size, @reports.size)
   claim is_allowed(result, @options)
-  claim @keeps(pairings, result)
+  claim if @is_valid() { @keeps(pairings, result) }
   claim @only_keeps(pairings, result)
 
   var carried = Matching.new(@references.size, @reports.size)
@@ -119,10 +115,8 @@ fn Frame.carry(self, pairings: Matching) -> Matching {
 
 // Makes each of this frame's matches a pairing. That ends any other pairing that its tracks had.
 pub fn Frame.update_pairings(self, matching: Matching, edit pairings: Matching) {
-  proved require @is_valid(), matching.has_shape(@references.size, @reports.size)
-
   claim pairings.has_shape(old pairings.column_of.size, old pairings.row_of.size)
-  claim @leads_to(matching, old pairings, pairings)
+  claim if @fits(matching) { @leads_to(matching, old pairings, pairings) }
 
   for row, partner in matching.column_of {
     if partner is some(column) { pairings.pair(@references[row], @reports[column]) }
@@ -170,8 +164,11 @@ pub spec fn with_new_ids<Id: Exact + Equal, Value: Exact>(
   if before.has(last.0) { before } else { before + [last.0] }
 }
 
-pub spec fn Frame.is_valid(self) -> Bool {
-  @options.size == @references.size and are_distinct(@references) and are_distinct(@reports)
+pub spec fn Frame.is_valid(self) -> Bool { are_distinct(@references) and are_distinct(@reports) }
+
+// Whether the frame is valid, and the matching has its rows and columns.
+pub spec fn Frame.fits(self, matching: Matching) -> Bool {
+  @is_valid() and matching.has_shape(@references.size, @reports.size)
 }
 
 // Whether these two objects' tracks are paired, and the objects are within the limit.

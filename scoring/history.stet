@@ -37,8 +37,6 @@ pub fn History.grow_to(edit self, references: Size) {
 }
 
 pub fn History.record(edit self, frame: Frame, matching: Matching, swaps: [Swap]) {
-  proved require frame.is_valid(), matching.has_shape(frame.references.size, frame.reports.size)
-
   claim @scores.matches == old @scores.matches + matching.size
   claim @scores.references == old @scores.references + frame.references.size
   claim @scores.reports == old @scores.reports + frame.reports.size
@@ -46,12 +44,16 @@ pub fn History.record(edit self, frame: Frame, matching: Matching, swaps: [Swap]
   claim @scores.duplicates
     == old @scores.duplicates + frame.duplicates(matching, frame.reports.size)
   claim @references.size == old @references.size
-  claim @follows(old self, frame, matching, frame.references.size)
-  claim @counts_changes(old self, frame, matching, paired_rows(matching.column_of))
+  claim if frame.fits(matching) { @follows(old self, frame, matching, frame.references.size) }
+  claim if frame.fits(matching) {
+    @counts_changes(old self, frame, matching, paired_rows(matching.column_of))
+  }
 
   for row, partner in matching.column_of {
-    invariant @follows(old self, frame, matching, row)
-    invariant @counts_changes(old self, frame, matching, paired_rows(matching.column_of[..row]))
+    invariant if frame.fits(matching) { @follows(old self, frame, matching, row) }
+    invariant if frame.fits(matching) {
+      @counts_changes(old self, frame, matching, paired_rows(matching.column_of[..row]))
+    }
 
     if partner is some(column) {
       @scores.total_distance += cost_of(frame.options[row], column)
@@ -98,8 +100,6 @@ fn History.record_miss(edit self, reference: Size) {
 }
 
 fn History.record_phantoms(edit self, frame: Frame, matching: Matching) {
-  proved require matching.has_shape(frame.references.size, frame.reports.size)
-
   claim identical(self, History {
     ..old self,
     timeline: @timeline,

@@ -19,13 +19,14 @@ pub fn describe<ReferenceId: Key + Copy + Owned, ReportId: Key + Copy + Owned, R
   options: [List<assignment.Option>],
   matching: Matching,
 ) -> FrameResult<ReferenceId, ReportId> {
-  proved require matching.has_shape(references.size, reports.size)
-  proved require input.has_distinct_ids(references), input.has_distinct_ids(reports)
+  require matching.column_of.size == references.size, matching.row_of.size == reports.size
+
+  spec is_distinct = input.has_distinct_ids(references) and input.has_distinct_ids(reports)
 
   claim result.matches.size == matching.size
   claim result.matches.size + result.misses.size == references.size
   claim result.matches.size + result.phantoms.size == reports.size
-  claim is_one_to_one(result.matches)
+  claim if is_distinct { is_one_to_one(result.matches) }
   claim every found in result.matches {
     any row in 0..references.size {
       describes(found, row, references, reports, options, matching)
@@ -44,16 +45,25 @@ pub fn describe<ReferenceId: Key + Copy + Owned, ReportId: Key + Copy + Owned, R
     describes(result.matches[index], row, references, reports, options, matching)
   }
 
-  claim every row, reference in references {
-    result.misses.has(reference.0) == (matching.column_of[row] is none)
+  claim if is_distinct {
+    every row, reference in references {
+      result.misses.has(reference.0) == (matching.column_of[row] is none)
+    }
   }
 
-  claim every column, report in reports {
-    result.phantoms.has(report.0) == (matching.row_of[column] is none)
+  claim if is_distinct {
+    every column, report in reports {
+      result.phantoms.has(report.0) == (matching.row_of[column] is none)
+    }
   }
 
-  claim result.misses == unmatched_references(references, result.matches)
-  claim result.phantoms == unmatched_reports(reports, result.matches)
+  claim if is_distinct {
+    result.misses == unmatched_references(references, result.matches)
+  }
+
+  claim if is_distinct {
+    result.phantoms == unmatched_reports(reports, result.matches)
+  }
 
   var outcome = FrameResult<ReferenceId, ReportId> { matches: [], misses: [], phantoms: [] }
   for row, partner in matching.column_of {
@@ -94,12 +104,15 @@ pub fn describe<ReferenceId: Key + Copy + Owned, ReportId: Key + Copy + Owned, R
     if partner is none { outcome.phantoms.push(reports[column].0) }
   }
 
-  prove every column, report in reports {
-    has_report(outcome.matches, report.0) == (matching.row_of[column] is not none)
+  proof if is_distinct {
+    prove every column, report in reports {
+      has_report(outcome.matches, report.0) == (matching.row_of[column] is not none)
+    }
+
+    misses_are_unmatched(references, matching.column_of, outcome.matches)
+    phantoms_are_unmatched(reports, matching.row_of, outcome.matches)
   }
 
-  proof misses_are_unmatched(references, matching.column_of, outcome.matches)
-  proof phantoms_are_unmatched(reports, matching.row_of, outcome.matches)
   outcome
 }
 

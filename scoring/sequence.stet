@@ -23,15 +23,24 @@ pub fn Sequence.add(
   reference_tracks: Size,
   report_tracks: Size,
 ) -> Matching {
-  proved require @can_add(frame, reference_tracks, report_tracks)
+  spec is_valid = (old self).can_add(frame, reference_tracks, report_tracks)
 
-  claim @has_tracks(reference_tracks, report_tracks)
+  claim if is_valid { @has_tracks(reference_tracks, report_tracks) }
   claim result.has_shape(frame.references.size, frame.reports.size)
   claim is_allowed(result, frame.options) and is_maximal(result, frame.options)
-  claim frame.keeps(old @pairings, result) and frame.has_most_matches(old @pairings, result)
-  claim frame.leads_to(result, old @pairings, @pairings)
-  claim @history.follows(old @history, frame, result, frame.references.size)
-  claim @history.counts_changes(old @history, frame, result, paired_rows(result.column_of))
+  claim if is_valid {
+    frame.keeps(old @pairings, result) and frame.has_most_matches(old @pairings, result)
+  }
+
+  claim if is_valid { frame.leads_to(result, old @pairings, @pairings) }
+  claim if is_valid {
+    @history.follows(old @history, frame, result, frame.references.size)
+  }
+
+  claim if is_valid {
+    @history.counts_changes(old @history, frame, result, paired_rows(result.column_of))
+  }
+
   claim @history.scores.duplicates
     == old @history.scores.duplicates + frame.duplicates(result, frame.reports.size)
 
@@ -72,8 +81,6 @@ pub fn Sequence.with_frame(
   reference_tracks: Size,
   report_tracks: Size,
 ) -> Sequence {
-  proved require @can_add(frame, reference_tracks, report_tracks)
-
   var next = copy self
   _ = next.add(frame, reference_tracks, report_tracks)
   next
