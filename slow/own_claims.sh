@@ -21,3 +21,48 @@ fn run() -> u8 {
 
 fn main() -> u8 { run() }
 END
+
+# The claim rests on one of the package's. The ids are records, and the distance could panic.
+expect_release relies_on_the_counts 'misses 1' <<'END'
+import lab/idtrack { FrameResult, Scorer }
+
+data Tag { camera: Int, number: Int }
+
+fn score(references: [(Text, List<F64>)], reports: [(Tag, Int)]) -> FrameResult<Text, Tag> {
+  claim if succeeds { result.matches.size + result.misses.size == references.size }
+
+  var scorer = Scorer<Text, Tag>.new(limit: 1.0)
+  scorer.add_frame(references, reports, (row, column) => row[column])
+}
+
+fn main() {
+  frame = score([("ann", [0.2]), ("bo", [4.0])], [(Tag { camera: 2, number: 1 }, 0)])
+  Console.print("misses {frame.misses.size}")
+}
+END
+
+# The claim rests on the totals. The ids are text, and the distance can fail.
+expect_release relies_on_the_totals 'matches 1' <<'END'
+import lab/idtrack { Scorer, Scores }
+
+data NegativePlace { place: F64 }
+
+fn apart(reference: F64, report: F64) -> F64 {
+  if report < 0.0 { fail NegativePlace { place: report } }
+  (reference - report).abs()
+}
+
+fn score(references: [(Text, F64)], reports: [(Text, F64)]) -> Scores {
+  claim if succeeds { result.matches + result.phantoms == reports.size }
+
+  var scorer = Scorer<Text, Text>.new(limit: 1.0)
+  scorer.add_frame(references, reports, apart)
+  scorer.scores()
+}
+
+fn main() { Console.print("matches {score([("ann", 0.0)], [("1", 0.25)]).matches}") }
+END
+
+# Every claim in the package can be proved from what was copied, without proofs/found/.
+quietly stet prove deps
+echo "the package's own claims: proved"
