@@ -31,6 +31,10 @@ proof fn pairs_are_split(pairs: [(Size, Size)], carried: Matching) {
     == pairs.size
 }
 
+// A lemma's list can be of any size, but `is_largest` is only about those that code could hold.
+// Unless a lemma says so, its proof takes a long search, which may not succeed in a user's program.
+spec fn fits_a_list(pairs: [(Size, Size)]) -> Bool { pairs.size <= 1 << 48 }
+
 proof fn rival_is_no_larger(
   frame: Frame,
   pairings: Matching,
@@ -39,6 +43,7 @@ proof fn rival_is_no_larger(
   open_options: [List<Option>],
   solved: Matching,
 ) {
+  require fits_a_list(pairs)
   require frame.is_valid(), frame.is_rival(pairings, pairs), frame.only_keeps(pairings, carried)
   require carried.has_shape(frame.references.size, frame.reports.size)
   require solved.has_shape(frame.references.size, frame.reports.size)
@@ -61,6 +66,7 @@ proof fn rival_is_no_larger(
 }
 
 proof fn largest_beats(pairs: List<(Size, Size)>, options: [List<Option>], matching: Matching) {
+  require fits_a_list(pairs)
   require is_largest(matching, options), is_choice(pairs, options, matching.row_of.size)
 
   claim pairs.size <= matching.size
