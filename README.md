@@ -35,7 +35,7 @@ demo/main.stet is a longer example, with points in a plane.
 ## Calls
 | Call | What it does |
 |-|-|
-| `Scorer<ReferenceId, ReportId>.new(limit)` | Starts a sequence. An id can be of any type that can be a Map's key. It fails if the limit is negative or NaN. |
+| `Scorer<ReferenceId, ReportId>.new(limit)` | Starts a sequence. An id can be of any type that can be a Map's key, can be copied and borrows nothing, so use Text and not Str. It fails if the limit is negative or NaN. |
 | `add_frame(references, reports, distance)` | Scores the next frame, and returns its `matches`, `misses` and `phantoms`. Each object is `(id, value)`, and the values can be of any types. |
 | `scores()` | The counts so far, with `accuracy()` (MOTA), `mean_distance()` (MOTP), `precision()` and `recall()`. |
 | `timeline()` | The events so far, in order. Each has a `first_frame`, a `last_frame` and a `kind`. |
@@ -45,6 +45,15 @@ demo/main.stet is a longer example, with points in a plane.
 Frames are numbered from 0 as they're added, so add the empty ones too. A ratio is none if it would divide by 0.
 
 `add_frame` fails, and counts nothing, if an id is listed twice on one side, if a distance is negative or NaN, or if your distance function fails. If rounding can take your distance just below 0, as with `1 - IoU`, return `max(distance, 0.0)`. Return infinity for two objects that must never match.
+
+## Releasing your program
+Your program can be proved and released with any of those ids and values and any distance function, including one that indexes a table, can fail or has effects. It needs no proof or setting of its own, and if it has no claims, it proves none of the package's.
+
+If you put a claim on a function that calls the scorer, Stet proves some of the package's claims again for your types, which takes a minute or two the first time.
+
+Two kinds of program are left out:
+- **One that says `must not panic` or `must terminate`.** Those cover the packages that you call, and this one isn't proved to meet them. Write `must only panic explicitly` in place of the first, and leave out the second.
+- **One whose own claim needs something that's only proved here for other ids or distances** (see What's proved). Stet tries that proof again for yours, and may not find it, especially if your distance can fail, panic or have effects. Use a distance that can't, as `row.get(column) else F64.nan()` does, or make yours a `tested claim`.
 
 ## How it scores
 Each frame first keeps every pairing that's within the limit, even after a gap. The objects that are left get as many matches as possible, at the least total distance. Ties go by the order of the lists, and never by the ids. So if two objects are first seen in exactly the same place, a wrong guess can show up later as a swap.
@@ -96,4 +105,5 @@ Where they stop:
 - The frames that two tracks share, the count of frames, the total distance and the ratios.
 - That renaming the reports changes only the names in each frame's matches, and that renaming the references changes no score.
 - That a failure of your distance function changes nothing.
+- That a program which adds the package can be proved and released. test/release.sh releases nine new programs from an empty cache, and checks that none has any of the package's claims to prove. slow/own_claims.sh releases three that have claims of their own. It takes a few minutes and isn't among the project's usual checks, so run it after changing a proof.
 - Large inputs, of up to a million frames or 2,000 objects in a frame (test/large.stet), and the two slow frames above (test/hard_frames.stet). Their answers are checked, and their times are only printed.

@@ -34,7 +34,7 @@ InvalidLimit is Shown {
   fn text(self) -> Text { "the limit for a match is {@limit}, and has to be 0 or more" }
 }
 
-// Scores one sequence of frames. Ids can be of any type that can be a Map's key.
+// Scores one sequence of frames. An id can be any Map key that can be copied and borrows nothing.
 pub type Scorer<ReferenceId: Key + Copy + Owned, ReportId: Key + Copy + Owned> {
   pub readonly limit: F64,
   // An id's position here is its track number, which is all that the scoring sees of it. These
