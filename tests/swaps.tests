@@ -53,3 +53,12 @@ test "swaps in one frame follow that frame's list, and name the older reference 
   frames = ["d@9 b@3 c@6 a@0 | 1@0 2@3 3@6 4@9", "c@6 a@0 d@9 b@3 | 4@0 3@3 2@6 1@9"]
   expect story(frames)[4..] == ["frame 1: b and c have swapped", "frame 1: d and a have swapped"]
 }
+
+test "one swap doesn't hide another, whichever reference is listed first" {
+  // a takes the report of b, who is hidden. Before b is back, a leaves that report to c, and then
+  // gets it again by a swap with c.
+  tangle = [start, "a@0 | 2@0", "a@0 c@9 | 3@0 2@9", "c@9 | 3@9"]
+  events = story(tangle.list() + [each(swapped, "b@5 a@0 | 2@0 1@5")])
+  expect events.filter(line => line.ends_with("swapped")).sorted()
+    == ["frame 4: a and b have swapped", "frame 4: a and c have swapped"]
+}
