@@ -29,6 +29,21 @@ fn random_objects(edit rng: random.Rng, ids: [Int], places: Int) -> Objects {
   objects
 }
 
+// Each reference has a place of its own, and is often hidden. The reports are dealt to those places
+// afresh in each frame, so that exchanges overlap, and no distances tie.
+fn tangled_shots(seed: u64, frames: Size) -> List<Shot> {
+  var rng = random.new(seed)
+  objects = 3 + rng.below(2)
+  List.filled_by(frames, _ => {
+    var references = List.filled_by(objects, id => (id, F64(id) * 5.0))
+    var dealt = copy report_ids[..objects]
+    rng.shuffle(edit references)
+    rng.shuffle(edit dealt)
+    references.truncate(1 + rng.below(objects))
+    Shot { references, reports: references.map(((id, place)) => (dealt[id], place)) }
+  })
+}
+
 // The distance of a pair, if both are in the frame and they're within the limit.
 fn Shot.reach(self, pair: Pair) -> F64? {
   reference = try @references.first_where(object => object.0 == pair.0)
@@ -109,11 +124,11 @@ fn model_events(shots: [Shot], log: [List<Pair>]) -> List<EventKind<Int, Int>> {
     if former != report { kinds.push(:switch(reference, former, report)) }
   }
 
-  // With three references, a frame has at most one swap.
   seen = references_in_order(shots)
-  for index, a in seen {
-    for b in seen[index + 1..] {
-      if completes_swap(log, a, b) or completes_swap(log, b, a) { kinds.push(:swap(a, b)) }
+  for (loser, _) in shot.references {
+    for taker in seen.filter(id => completes_swap(log, loser, id)) {
+      both = seen.filter(id => id == loser or id == taker)
+      kinds.push_unique(:swap(both[0], both[1]))
     }
   }
 
@@ -159,7 +174,14 @@ fn pairs_of(frame: FrameResult<Int, Int>) -> List<Pair> {
 }
 
 test "the matches, timeline and scores agree with the model" (seed: u64) {
-  shots = random_shots(seed)
+  expect_model_agrees(random_shots(seed))
+}
+
+test "they agree with the model when exchanges overlap" (seed: u64) {
+  expect_model_agrees(tangled_shots(seed, 40))
+}
+
+fn expect_model_agrees(shots: [Shot]) {
   var scorer = Scorer<Int, Int>.new(limit), log = List<List<Pair>>(), total_distance = 0.0
   for shot in shots {
     frame = scorer.add_frame(shot.references, shot.reports, apart)
@@ -193,6 +215,15 @@ test "the matches, timeline and scores agree with the model" (seed: u64) {
   }
 
   expect 2 * scores.swaps <= scores.switches
+}
+
+test "where no distances tie, the order of a frame's lists changes no score" (seed: u64) {
+  var plain = Scorer<Int, Int>.new(limit), reversed = Scorer<Int, Int>.new(limit)
+  for shot in tangled_shots(seed, 500) {
+    plain.add_frame(shot.references, shot.reports, apart)
+    reversed.add_frame(shot.references.reversed(), shot.reports.reversed(), apart)
+    expect reversed.scores() == plain.scores()
+  }
 }
 
 test "no pairing of whole tracks shares more frames" (seed: u64) {
