@@ -18,7 +18,7 @@ None.
 ## Other rules
 - A reference that isn't listed in a frame isn't missed there, so its absence isn't a gap or a break.
 - A reference's first match is never a switch, even if its report used to follow another reference.
-- It's a swap when one reference gives up its report for another's, and the other's next match is the report that was given up, while the first is still paired with the one that it took. Three that pass their reports around are three switches and no swap.
+- It's a swap when one reference gives up its report for another's, and the other's next match is the report that was given up, and the first is then paired with the one that it took, even if it has matched others in between. So a reference can be in more than one swap in a frame. Three that pass their reports around are three switches and no swap.
 - A duplicate is put down to the nearest reference, or the first listed of equals.
 - Within a frame, the timeline has the references' events, then swaps, and then the reports' events. References and reports go in the order of that frame's lists, and a reference is found again before it switches.
 - A swap names first the reference that appeared first. Swaps in one frame go in the order of the first listed reference that completes each.

@@ -2,7 +2,7 @@
 //
 // Objects often hide one another as they cross, so the two halves of an exchange needn't be in the
 // same frame. One reference gives up its report and takes another's. It's a swap if the other's
-// next match is the report that was given up, while the taker still has the one that it took.
+// next match is the report that was given up, and the taker then has the one that it took.
 import ./frame { Frame }
 import ./matching { Matching }
 
@@ -31,21 +31,19 @@ pub fn SwapFinder.note_takeovers(edit self, frame: Frame, matching: Matching, pa
 
 // Returns the swaps that a frame completes, given the pairings from after it.
 pub fn SwapFinder.complete(edit self, frame: Frame, pairings: Matching) -> List<Swap> {
-  var swaps = List<Swap>()
+  // If both halves are in this frame, each took from the other, and the swap is found twice.
+  var swaps = Set<Swap>()
   for reference in frame.references {
     // A reference that has lost its report stays unpaired until its next match.
     report = pairings.column_of[reference] else continue
     takeover = @takeovers.swap_remove(reference) else continue
     if report == takeover.given_up and pairings.column_of[takeover.taker] == takeover.taken {
-      swaps.push(Swap {
+      swaps.add(Swap {
         first: min(reference, takeover.taker),
         second: max(reference, takeover.taker),
       })
-
-      // If both halves are in this frame, each took from the other, but that's only one swap.
-      @takeovers.swap_remove(takeover.taker)
     }
   }
 
-  swaps
+  swaps.keys()
 }
