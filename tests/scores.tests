@@ -1,5 +1,5 @@
 import idtrack { FrameError, Scores }
-import ./helpers { add, scored }
+import ./helpers { LineScorer, add, apart, scored }
 
 test "the totals and ratios of a short sequence" {
   scores = scored([
@@ -55,4 +55,12 @@ test "a frame that's refused isn't counted" {
   before = scorer.scores()
   expect add(edit scorer, "a@0 | 2@0 2@9") fails FrameError.repeated_report(1)
   expect scorer.scores() == before and scorer.is_paired("a", 1)
+}
+
+test "the mean distance is right even if the total is too large for a float" {
+  far = each(1e308, F64.max_value())
+  var scorer = LineScorer.new(F64.infinity())
+  for _ in 0..2 { scorer.add_frame([("a", 0.0)], [(1, far)], apart) }
+  expect scorer.scores().total_distance == F64.infinity()
+  expect scorer.scores().mean_distance() == far
 }
