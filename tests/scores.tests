@@ -64,3 +64,25 @@ test "the mean distance is right even if the total is too large for a float" {
   expect scorer.scores().total_distance == F64.infinity()
   expect scorer.scores().mean_distance() == far
 }
+
+fn mean_of(distances: [F64]) -> F64? {
+  var scorer = LineScorer.new(F64.infinity())
+  for distance in distances { scorer.add_frame([("a", 0.0)], [(1, distance)], apart) }
+  scorer.scores().mean_distance()
+}
+
+test "the mean distance is the same in any unit that's a power of 2" (distances: List<u8>) {
+  unit = 2.0.powi(each(-1000, 0, 1010, 1016))
+  expect mean_of(distances.map(distance => F64(distance) * unit))
+    == mean_of(distances.map(distance => F64(distance))).map(mean => mean * unit)
+}
+
+test "the mean distance lies between the least and the greatest" (drawn: List<F64>, copies: u8) {
+  extreme = each(5e-324, F64.max_value())
+  distances =
+    drawn.filter(x => x.is_finite()).map(x => x.abs()) + List.filled(Int(copies) + 1, extreme)
+  mean = mean_of(distances) else panic("there's a match")
+  expect mean.is_finite()
+  expect distances.any(distance => distance * (1.0 - 1e-12) <= mean)
+  expect distances.any(distance => distance * (1.0 + 1e-12) >= mean)
+}
