@@ -23,4 +23,4 @@ None.
 - Within a frame, the timeline has the references' events, then swaps, and then the reports' events. References and reports go in the order of that frame's lists, and a reference is found again before it switches.
 - A swap names first the reference that appeared first. Swaps in one frame go in the order of the first listed reference that completes each.
 - Tracks that were never within the limit of each other are left out of the pairing of whole tracks.
-- The limit may be infinite, and then any finite distance can match.
+- The limit may be infinite, and then any finite distance can match. If their total is too large for a float, `total_distance` is infinite, and `mean_distance()` is still right.

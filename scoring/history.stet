@@ -56,7 +56,7 @@ pub fn History.record(edit self, frame: Frame, matching: Matching, swaps: [Swap]
     }
 
     if partner is some(column) {
-      @scores.total_distance += cost_of(frame.options[row], column)
+      @scores.add_distance(cost_of(frame.options[row], column))
       @record_match(frame.references[row], frame.reports[column])
     } else {
       @record_miss(frame.references[row])

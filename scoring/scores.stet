@@ -1,6 +1,9 @@
 // The totals for a sequence of frames, and the usual ratios of them. A ratio is none when it would
 // divide by 0.
 
+// This is 2^64, which is more than the number of matches, so a total in this unit can't overflow.
+const huge_unit = 4_294_967_296.0 * 4_294_967_296.0
+
 pub data Scores {
   frames: Size = 0,
   // An object counts once for each frame that it's in.
@@ -19,8 +22,21 @@ pub data Scores {
   swaps: Size = 0,
   // Times that a reference was matched, then missed, and then matched again.
   breaks: Size = 0,
-  // The sum of the matches' distances.
+  // The sum of the matches' distances, or infinity if that's too large for a float.
   total_distance: F64 = 0.0,
+  // The same sum in units of 2^64. It's none while `total_distance` is finite.
+  huge_total_distance: F64? = none,
+}
+
+// Adds a match's distance to the total.
+internal fn Scores.add_distance(edit self, distance: F64) {
+  total = @total_distance + distance
+  if not total.is_finite() {
+    before = @huge_total_distance else (@total_distance / huge_unit)
+    @huge_total_distance = before + distance / huge_unit
+  }
+
+  @total_distance = total
 }
 
 // MOTA: 1 less the misses, phantoms and switches per reference. It can be negative.
@@ -29,7 +45,10 @@ pub fn Scores.accuracy(self) -> F64? {
 }
 
 // MOTP: the mean distance of a match.
-pub fn Scores.mean_distance(self) -> F64? { ratio(@total_distance, @matches) }
+pub fn Scores.mean_distance(self) -> F64? {
+  huge_total = @huge_total_distance else return ratio(@total_distance, @matches)
+  ratio(huge_total, @matches).map(mean => mean * huge_unit)
+}
 
 // The share of the reports that were matched.
 pub fn Scores.precision(self) -> F64? { ratio(F64(@matches), @reports) }
