@@ -102,6 +102,11 @@ test "costs of very different sizes give the least total, to within its rounding
   expect total_cost(costs, matching) <= least * (1.0 + 1e-11)
 }
 
+test "a large cost that was pushed out doesn't hide a near tie" {
+  large = 2.0.powi(each(0..60))
+  expect solve(options_of([[large], [0.5 + 1e-12], [0.5]]), 1, :most_pairs).row_of == [some(2)]
+}
+
 test "with any number of pairs, it agrees with trying every matching" (
   seed: u64,
   rows: Side,

@@ -58,6 +58,15 @@ test "a distance can't be negative or NaN" {
   ) fails FrameError.invalid_distance(InvalidDistance { reference: 0, report: 1, .. })
 }
 
+test "a bad distance is reported with its own reference and report" {
+  var scorer = Scorer<Int, Int>.new(1.0)
+  expect scorer.add_frame(
+    [(1, 0.0), (2, 0.0), (3, 4.5)],
+    [(8, 5.0), (9, 4.0)],
+    (reference, report) => report - reference,
+  ) fails FrameError.invalid_distance(InvalidDistance { reference: 2, report: 1, .. })
+}
+
 test "a refusal says where the problem is" {
   expect "{FrameError.repeated_reference(2)}" == "reference 2 has the same id as an earlier one"
   expect "{FrameError.repeated_report(1)}" == "report 1 has the same id as an earlier one"

@@ -215,6 +215,15 @@ fn expect_model_agrees(shots: [Shot]) {
   }
 
   expect 2 * scores.swaps <= scores.switches
+
+  errors = all_kinds.count(kind => kind is not :rejoined(_) | :swap(_, _))
+  expect scores.accuracy() == share(scores.references - errors, scores.references)
+  expect scores.precision() == share(scores.matches, scores.reports)
+  expect scores.recall() == share(scores.matches, scores.references)
+}
+
+fn share(part: Int, whole: Int) -> F64? {
+  if whole > 0 { F64(part) / F64(whole) } else { none }
 }
 
 test "where no distances tie, the order of a frame's lists changes no score" (seed: u64) {
@@ -242,6 +251,12 @@ test "no pairing of whole tracks shares more frames" (seed: u64) {
   totals =
     all_pairings(reference_ids, report_ids).map(pairs => pairs.sum(pair => shared(shots, pair)))
   expect totals.max() == pairing.shared_frames()
+
+  references = shots.sum(shot => shot.references.size)
+  reports = shots.sum(shot => shot.reports.size)
+  expect pairing.precision() == share(pairing.shared_frames(), reports)
+  expect pairing.recall() == share(pairing.shared_frames(), references)
+  expect pairing.f1() == share(2 * pairing.shared_frames(), references + reports)
 }
 
 fn shared(shots: [Shot], pair: Pair) -> Int { shots.count(shot => shot.reach(pair) is not none) }

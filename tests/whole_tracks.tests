@@ -24,6 +24,11 @@ test "one long pair beats two short ones" {
   expect best_pairs(["a@0 | 1@0", "a@0 | 1@0", "a@0 | 1@0", "a@0 b@5 | 2@0 1@5"]) == "a1:3"
 }
 
+test "one frame decides between two long overlaps" {
+  frames = List.filled_by(2_001, frame => if frame < 1_000 { "a@0 | 1@0" } else { "a@0 | 2@0" })
+  expect best_pairs(frames) == "a2:1001"
+}
+
 test "frames are shared by being within the limit, even without a match" {
   expect best_pairs(["a@0 | 1@0", "a@0 | 1@0 2@1", "a@0 | 2@1", "a@0 | 2@1"]) == "a2:3"
 }
