@@ -2,12 +2,19 @@
 // it's called with, and this makes those calls.
 import ./idtrack { Event, FrameResult, Scorer, Scores, TrackPairing }
 import ./scoring/frame { Frame, are_distinct, with_new_ids }
+import ./scoring/input { has_distinct_ids }
 
 // A reference's value is its distance to each report, and a report's value is its index there. So
 // this stands for every distance function that gives one answer for a pair.
 fn look_up(distances: List<F64>, index: Size) -> F64 { distances.get(index) else F64.nan() }
 
 pub data AnyFrame { references: List<(Text, List<F64>)>, reports: List<(Size, Size)> }
+
+spec fn AnyFrame.is_valid(self) -> Bool {
+  has_distinct_ids(@references)
+    and has_distinct_ids(@reports)
+    and @references.all(reference => @reports.all(report => look_up(reference.1, report.1) >= 0.0))
+}
 
 pub fn add_any_frame(edit scorer: Scorer<Text, Size>, frame: AnyFrame) -> FrameResult<Text, Size> {
   scorer.add_frame(frame.references, frame.reports, look_up)
@@ -33,6 +40,8 @@ fn summarize(scorer: Scorer<Text, Size>) -> Summary {
 pub fn score_with_both_names(limit: F64, frames: [AnyFrame], names: [Size]) -> (Summary, Summary) {
   proved require are_distinct(names)
 
+  // Nor can it get a good frame refused, which would leave the other claims with nothing to say.
+  claim succeeds == (limit >= 0.0 and every frame in frames { frame.is_valid() })
   claim if succeeds { identical(result.0.scores, result.1.scores) }
   claim if succeeds {
     is_renamed_timeline(result.1.timeline, result.0.timeline, names)
@@ -59,6 +68,7 @@ fn add_to_both(
 ) {
   proved require is_renamed(renamed, plain, names), are_distinct(names)
 
+  claim succeeds == frame.is_valid()
   claim if succeeds { is_renamed(renamed, plain, names) }
 
   reports = frame.reports.map(((id, value)) => (names[id], value))
