@@ -56,7 +56,7 @@ Two kinds of program are left out:
 - **One whose own claim needs something that's only proved here for other ids or distances** (see What's proved). Stet tries that proof again for yours, and may not find it, especially if your distance can fail, panic or have effects. Use a distance that can't, as `row.get(column) else F64.nan()` does, or make yours a `tested claim`.
 
 ## How it scores
-Each frame first keeps every pairing that's within the limit, even after a gap. The objects that are left get as many matches as possible, at the least total distance. Ties go by the order of the lists, and never by the ids. So if two objects are first seen in exactly the same place, a wrong guess can show up later as a swap.
+Each frame first keeps every pairing that's within the limit, even after a gap. The objects that are left get as many matches as possible, at the least total distance. Ties go by the order of the lists, and never by the ids. So if two objects are first seen in exactly the same place, a wrong guess can show up later as a swap. And if you sort your lists by id, renaming can change how an exact tie goes, and so add or remove a switch.
 
 | Count | Event | Meaning |
 |-|-|-|
@@ -88,7 +88,7 @@ The last is the slowest that we've found, and not a bound. If some distance with
 - A match becomes a pairing, and nothing else does. It stands until one side matches another, and ends then. Whenever a pairing is within the limit it's matched, whatever else is closer.
 - `switches` counts exactly the matches whose reference last matched a different report, and `breaks` exactly those whose reference has been missed since its last match. `duplicates` counts exactly the phantoms that are within the limit of a reference.
 - The timeline has as many switches, breaks and swaps as the scores count.
-- Consistently renaming the reported ids changes nothing in the scores, the timeline or the pairing of whole tracks but those names, so it never creates a switch. The objects have to stay in the same order.
+- Consistently renaming the reported ids changes nothing in the scores, the timeline or the pairing of whole tracks but those names, so it never creates a switch, and it gets no good frame refused. The objects have to stay in the same order.
 - A frame is refused exactly when it has a repeated id or a negative or NaN distance, and then nothing changes.
 - No track is in two of the pairs of whole tracks.
 
@@ -100,9 +100,11 @@ Where they stop:
 - The solver relies on its sums never being NaN. That's checked at run time, and it would panic if one were. Distances up to the largest float are tested.
 
 ## What's only tested
-- That a frame's new matches have the least total distance, and that the pairing of whole tracks is the best. Both are compared with trying every possibility, and the solver also with the graph library's. Sums of distances are floats, so "least" is to within the rounding of the total, even where other distances are far larger.
-- What counts as a swap, and the rest of the timeline: each event's ids and frames, and their order. They're compared with a slow model on random, crowded sequences.
-- The frames that two tracks share, the count of frames, the total distance and the ratios.
+- That a frame's new matches have the least total distance, and that the pairing of whole tracks is the best. Both are compared with trying every possibility, and the solver also with the graph library's. Sums of distances are floats, so "least" is to within one part in 10^11 of the total, even where other distances are far larger.
+- What counts as a swap, and the rest of the timeline: each event's ids and frames, and their order. They're compared with a slow model on random sequences, both crowded ones and ones whose exchanges overlap.
+- The frames that two tracks share, the count of frames, the total distance and the ratios, including a mean distance whose total is too large for a float.
+- That the order of a frame's lists changes no score, on sequences where each object has just one partner within the limit.
+- Which objects a refusal names.
 - That renaming the reports changes only the names in each frame's matches, and that renaming the references changes no score.
 - That a failure of your distance function changes nothing.
 - That a program which adds the package can be proved and released. test/release.sh releases nine new programs from an empty cache, and checks that none has any of the package's claims to prove. slow/own_claims.sh releases three that have claims of their own. It takes a few minutes and isn't among the project's usual checks, so run it after changing a proof.
