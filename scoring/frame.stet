@@ -36,7 +36,7 @@ pub fn number_tracks<Id: Key + Copy + Owned, Value>(
 }
 
 // Matches rows with columns. `pairings` is between tracks, and each one that's within the limit is
-// kept. The objects that are left are assigned at least cost.
+// kept. The objects that are left are assigned at least cost. A new track needn't be in `pairings`.
 pub fn Frame.match_objects(self, pairings: Matching) -> Matching {
   claim result.has_shape(@references.size, @reports.size)
   claim is_allowed(result, @options)
@@ -104,7 +104,7 @@ fn Frame.carry(self, pairings: Matching) -> Matching {
 
   var carried = Matching.new(@references.size, @reports.size)
   for row, reference in @references {
-    report = pairings.column_of[reference] else continue
+    some(some(report)) = pairings.column_of.get(reference) else continue
     if @options[row].first_where(option => @reports[option.column] == report) is some(option) {
       carried.pair(row, option.column)
     }

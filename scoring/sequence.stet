@@ -44,16 +44,43 @@ pub fn Sequence.add(
   claim @history.scores.duplicates
     == old @history.scores.duplicates + frame.duplicates(result, frame.reports.size)
 
+  matching = frame.match_objects(@pairings)
+  @add_matched(frame, matching, reference_tracks, report_tracks)
+  matching
+}
+
+// Records a frame whose matches have been decided.
+pub fn Sequence.add_matched(
+  edit self,
+  frame: Frame,
+  matching: Matching,
+  reference_tracks: Size,
+  report_tracks: Size,
+) {
+  spec is_valid =
+    (old self).can_add(frame, reference_tracks, report_tracks) and frame.fits(matching)
+
+  claim if is_valid { @has_tracks(reference_tracks, report_tracks) }
+  claim if is_valid { frame.leads_to(matching, old @pairings, @pairings) }
+  claim if is_valid {
+    @history.follows(old @history, frame, matching, frame.references.size)
+  }
+
+  claim if is_valid {
+    @history.counts_changes(old @history, frame, matching, paired_rows(matching.column_of))
+  }
+
+  claim @history.scores.duplicates
+    == old @history.scores.duplicates + frame.duplicates(matching, frame.reports.size)
+
   @pairings.grow_to(reference_tracks, report_tracks)
   @history.grow_to(reference_tracks)
   @overlaps.grow_to(reference_tracks)
 
-  matching = frame.match_objects(@pairings)
   @swap_finder.note_takeovers(frame, matching, @pairings)
   frame.update_pairings(matching, edit @pairings)
   @history.record(frame, matching, @swap_finder.complete(frame, @pairings))
   @overlaps.record(frame)
-  matching
 }
 
 // Whether it has a place for just this many tracks of each side.
