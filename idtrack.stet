@@ -5,11 +5,12 @@
 
 pub module
 
-part proofs/ids
+part marked, proofs/ids
 
-import ./scoring/assignment { offers }
-import ./scoring/frame { Frame, is_near_any, number_tracks, with_new_ids }
+import ./scoring/assignment { Option, offers }
+import ./scoring/frame { Frame, is_near_any, number_tracks, peek_at_tracks, with_new_ids }
 import ./scoring/input
+import ./scoring/marks { Marks, flags }
 import ./scoring/matching { Matching, paired_rows }
 import ./scoring/outcome
 import ./scoring/scores
@@ -19,6 +20,8 @@ import ./scoring/whole_tracks
 
 pub type Match<ReferenceId, ReportId> = outcome.Match<ReferenceId, ReportId>
 pub type FrameResult<ReferenceId, ReportId> = outcome.FrameResult<ReferenceId, ReportId>
+pub type Excuse<ReferenceId, ReportId> = outcome.Excuse<ReferenceId, ReportId>
+pub type MarkedFrameResult<ReferenceId, ReportId> = outcome.MarkedFrameResult<ReferenceId, ReportId>
 pub type Scores = scores.Scores
 pub type Event<ReferenceId, ReportId> = timeline.Event<ReferenceId, ReportId>
 pub type EventKind<ReferenceId, ReportId> = timeline.EventKind<ReferenceId, ReportId>

@@ -35,6 +35,15 @@ pub fn number_tracks<Id: Key + Copy + Owned, Value>(
   tracks
 }
 
+// Returns track numbers for the objects without adding to `known`. A new id gets a number that no
+// known id has, which is good for this frame alone.
+pub fn peek_at_tracks<Id: Key + Copy + Owned, Value>(
+  known: Set<Id>,
+  objects: [(Id, Value)],
+) -> List<Size> {
+  List.filled_by(objects.size, index => known.position(objects[index].0) else (known.size + index))
+}
+
 // Matches rows with columns. `pairings` is between tracks, and each one that's within the limit is
 // kept. The objects that are left are assigned at least cost. A new track needn't be in `pairings`.
 pub fn Frame.match_objects(self, pairings: Matching) -> Matching {

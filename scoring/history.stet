@@ -78,6 +78,11 @@ pub fn History.record(edit self, frame: Frame, matching: Matching, swaps: [Swap]
   @scores.phantoms += frame.reports.size - matching.size
 }
 
+pub fn History.count_left_out(edit self, ignored: Size, excused: Size) {
+  @scores.ignored += ignored
+  @scores.excused += excused
+}
+
 fn History.record_match(edit self, reference: Size, report: Size) {
   track = @references[reference]
   if track.is_lost {

@@ -1,6 +1,7 @@
 // Puts a frame's matching in terms of the caller's ids.
 import ./assignment
 import ./input
+import ./marks { Marks }
 import ./matching { Matching, paired_rows }
 
 pub data Match<ReferenceId, ReportId> { reference: ReferenceId, report: ReportId, distance: F64 }
@@ -11,6 +12,19 @@ pub data FrameResult<ReferenceId, ReportId> {
   matches: List<Match<ReferenceId, ReportId>>,
   misses: List<ReferenceId>,
   phantoms: List<ReportId>,
+}
+
+// A report that's left out of the score, and the ignored reference that it was assigned to.
+pub data Excuse<ReferenceId, ReportId> { report: ReportId, reference: ReferenceId? }
+
+// The same for a frame with marks. The excused are in the order of the reports, and an ignored
+// reference is neither a match nor a miss. It's a type of its own because another field in
+// FrameResult would break the programs that take one apart.
+pub data MarkedFrameResult<ReferenceId, ReportId> {
+  matches: List<Match<ReferenceId, ReportId>>,
+  misses: List<ReferenceId>,
+  phantoms: List<ReportId>,
+  excused: List<Excuse<ReferenceId, ReportId>>,
 }
 
 pub fn describe<ReferenceId: Key + Copy + Owned, ReportId: Key + Copy + Owned, Reference, Report>(
@@ -114,6 +128,25 @@ pub fn describe<ReferenceId: Key + Copy + Owned, ReportId: Key + Copy + Owned, R
   }
 
   outcome
+}
+
+pub fn describe_excuses<ReferenceId: Key + Copy + Owned, ReportId: Key + Copy + Owned, Reference, Report>(
+  references: [(ReferenceId, Reference)],
+  reports: [(ReportId, Report)],
+  marks: Marks,
+  assigned: Matching,
+) -> List<Excuse<ReferenceId, ReportId>> {
+  var excused = List<Excuse<ReferenceId, ReportId>>()
+  for column, partner in assigned.row_of {
+    if marks.is_excused(assigned, column) {
+      excused.push(Excuse {
+        report: reports[column].0,
+        reference: partner.map(row => references[row].0),
+      })
+    }
+  }
+
+  excused
 }
 
 pub spec fn has_match<ReferenceId: Equal, ReportId: Equal>(

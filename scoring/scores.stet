@@ -26,6 +26,9 @@ pub data Scores {
   total_distance: F64 = 0.0,
   // The same sum in units of 2^64. It's none while `total_distance` is finite.
   huge_total_distance: F64? = none,
+  // References that were ignored, and reports that were excused. No other count includes them.
+  ignored: Size = 0,
+  excused: Size = 0,
 }
 
 // Adds a match's distance to the total.

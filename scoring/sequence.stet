@@ -83,6 +83,11 @@ pub fn Sequence.add_matched(
   @overlaps.record(frame)
 }
 
+// Counts the objects that were left out of a frame.
+pub fn Sequence.count_left_out(edit self, ignored: Size, excused: Size) {
+  @history.count_left_out(ignored, excused)
+}
+
 // Whether it has a place for just this many tracks of each side.
 pub spec fn Sequence.has_tracks(self, references: Int, reports: Int) -> Bool {
   @pairings.has_shape(references, reports) and @history.has_tracks(references, reports)

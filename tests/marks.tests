@@ -1,0 +1,91 @@
+// `(a@0)` is an ignored reference.
+import idtrack { Scores }
+import ./helpers { LineScorer, add_marked, apart, marked_story, scored_with_marks, told }
+
+test "an ignored reference excuses one report, and has no duplicate" {
+  var scorer = LineScorer.new(1.0)
+  expect told(add_marked(edit scorer, "a@0 (b@5) (c@9) | 1@0 2@5.5 3@4.75"))
+    == "a matches 1, 2 is a phantom, b excuses 3"
+
+  expect scorer.timeline().map(event => "{event}") == ["frame 0: 2 is a phantom"]
+  expect scorer.scores() == Scores {
+    frames: 1,
+    references: 1,
+    reports: 2,
+    matches: 1,
+    phantoms: 1,
+    ignored: 2,
+    excused: 1,
+  }
+}
+
+test "a pairing keeps its report from a closer newcomer, whichever is ignored" {
+  var scorer = scored_with_marks(["a@0 | 1@0"])
+  expect told(add_marked(edit scorer, "(a@0) b@0.75 | 1@0.75")) == "b is missed, a excuses 1"
+  expect told(add_marked(edit scorer, "a@0 (c@0.75) | 1@0.75")) == "a matches 1"
+
+  expect scorer.timeline().map(event => "{event}") == ["frame 1: b is missed"]
+  expect scorer.pair_tracks().f1() == 0.8
+  expect scorer.scores() == Scores {
+    frames: 3,
+    references: 3,
+    reports: 2,
+    matches: 2,
+    misses: 1,
+    total_distance: 0.75,
+    ignored: 2,
+    excused: 1,
+  }
+}
+
+test "an ignored reference is assigned as an equal, and makes no pairing" {
+  var scorer = LineScorer.new(1.0)
+  expect told(add_marked(edit scorer, "a@0 (b@1.25) | 1@0.5 2@-0.75")) == "a matches 2, b excuses 1"
+  expect not scorer.is_paired("b", 1)
+  expect told(add_marked(edit scorer, "(b@5) c@5.75 | 1@5.5")) == "c matches 1"
+  expect told(add_marked(edit scorer, "d@9 (e@10) | 3@9.75")) == "d is missed, e excuses 3"
+  expect scorer.scores().phantoms == 0
+}
+
+test "a swap while two are ignored is charged when they next match" {
+  var scorer = scored_with_marks(["a@0 b@5 | 1@0 2@5"])
+  expect told(add_marked(edit scorer, "(a@2) (b@4) | 2@2 1@4")) == "a excuses 2, b excuses 1"
+  expect scorer.is_paired("a", 1) and scorer.is_paired("b", 2)
+
+  add_marked(edit scorer, "a@0 b@5 | 2@0 1@5")
+  expect scorer.timeline().map(event => "{event}") == [
+    "frame 2: a switches from 1 to 2",
+    "frame 2: b switches from 2 to 1",
+    "frame 2: a and b have swapped",
+  ]
+
+  expect scorer.scores().breaks == 0
+  expect scorer.scores().accuracy() == 0.5 and scorer.pair_tracks().f1() == 0.5
+}
+
+test "a frame in which a reference is ignored divides its gap, and isn't where it's found again" {
+  frames = ["a@0 | 1@0", "a@0 |", "(a@0) | 1@0", "a@0 |", "a@0 | 1@0"]
+  expect marked_story(frames)
+    == ["frame 1: a is missed", "frame 3: a is missed", "frame 4: a is found again"]
+
+  scores = scored_with_marks(frames).scores()
+  expect scores.misses == 2 and scores.breaks == 1
+}
+
+test "a tie with an ignored reference goes by the order of the list" {
+  var scorer = LineScorer.new(1.0)
+  expect told(add_marked(edit scorer, "(b@0) a@0 | 1@0")) == "a is missed, b excuses 1"
+  expect told(add_marked(edit scorer, "a@0 (b@0) | 1@0")) == "a matches 1"
+}
+
+test "a reference hasn't appeared until it's scored" {
+  frames = ["(b@5) | 2@5", "a@0 b@5 | 1@0 2@5", "a@0 b@5 | 2@0 1@5"]
+  expect marked_story(frames).last() == "frame 2: a and b have swapped"
+  expect scored_with_marks(frames).pair_tracks().pairs.map(pair => pair.reference) == ["a", "b"]
+}
+
+test "a mark for an id that isn't listed, or a second mark, does nothing" {
+  var scorer = LineScorer.new(1.0)
+  scorer.add_marked_frame([("a", 0.0), ("b", 5.0)], [(1, 0.0)], apart, ignored: ["z", "b", "b"])
+  expect scorer.scores() == Scores { frames: 1, references: 1, reports: 1, matches: 1, ignored: 1 }
+}
