@@ -2,8 +2,11 @@
 part of idtrack
 
 // Scores the next frame as `add_frame` does, but the references whose ids are in `ignored` needn't
-// be followed. All the objects are assigned as equals, and then the frame is scored without the
-// ignored references and the reports that they took.
+// be followed, and the reports whose ids are in `optional` needn't have a reference.
+//
+// All the objects are assigned as equals. A report is excused if it went to an ignored reference,
+// or if it's optional and went to nothing. The frame is then scored as if the ignored references
+// and the excused reports hadn't been listed.
 //
 // A mark is for this frame alone, and one for an id that isn't listed does nothing.
 pub fn Scorer.add_marked_frame<ReferenceId, ReportId, Reference, Report, E>(
@@ -12,6 +15,7 @@ pub fn Scorer.add_marked_frame<ReferenceId, ReportId, Reference, Report, E>(
   reports: [(ReportId, Report)],
   distance: fn(Reference, Report) -> F64 fails E,
   ignored: [ReferenceId] = [],
+  optional: [ReportId] = [],
 ) -> ignorable MarkedFrameResult<ReferenceId, ReportId> fails FrameError | E {
   if input.find_repeat(references) is some(index) { fail FrameError.repeated_reference(index) }
   if input.find_repeat(reports) is some(index) { fail FrameError.repeated_report(index) }
@@ -25,7 +29,7 @@ pub fn Scorer.add_marked_frame<ReferenceId, ReportId, Reference, Report, E>(
     options,
   }
 
-  marked = Marks { is_ignored: flags(references, ignored) }
+  marked = Marks { is_ignored: flags(references, ignored), is_optional: flags(reports, optional) }
   assigned = whole.match_objects(@sequence.pairings)
   excused = outcome.describe_excuses(references, reports, marked, assigned)
   scored = marked.leave_out(whole.options, assigned)

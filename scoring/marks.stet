@@ -5,6 +5,8 @@ import ./matching { Matching }
 pub data Marks {
   // One for each row.
   is_ignored: List<Bool>,
+  // One for each column.
+  is_optional: List<Bool>,
 }
 
 // What's left of a frame without its ignored references and excused reports.
@@ -24,11 +26,11 @@ pub fn flags<Id: Key + Copy, Value>(objects: [(Id, Value)], marked: [Id]) -> Lis
 }
 
 pub fn Marks.is_excused(self, assigned: Matching, column: Size) -> Bool {
-  assigned.row_of[column] is some(row) and @is_ignored[row]
+  if assigned.row_of[column] is some(row) { @is_ignored[row] } else { @is_optional[column] }
 }
 
 // The pairs that are left stay as they were assigned. Assigning them again could settle a tie
-// another way.
+// another way, and make a phantom of an optional report.
 pub fn Marks.leave_out(self, options: [List<Option>], assigned: Matching) -> Scored {
   var rows = List<Size>()
   for row, is_ignored in @is_ignored {

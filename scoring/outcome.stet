@@ -14,7 +14,8 @@ pub data FrameResult<ReferenceId, ReportId> {
   phantoms: List<ReportId>,
 }
 
-// A report that's left out of the score, and the ignored reference that it was assigned to.
+// A report that's left out of the score, and the ignored reference that it was assigned to. That's
+// none for an optional report that was assigned to nothing.
 pub data Excuse<ReferenceId, ReportId> { report: ReportId, reference: ReferenceId? }
 
 // The same for a frame with marks. The excused are in the order of the reports, and an ignored

@@ -11,7 +11,7 @@ pub fn add(edit scorer: LineScorer, frame: Str) -> ignorable FrameResult<Text, I
   scorer.add_frame(objects(references), numbered(reports else panic("no bar")), apart)
 }
 
-// The same, where "(a@0)" is ignored.
+// The same, where "(a@0)" is ignored and "[1@0]" is optional.
 pub fn add_marked(edit scorer: LineScorer, frame: Str) -> ignorable MarkedFrameResult<Text, Int> {
   (references, reports) = frame.cut('|')
   scorer.add_marked_frame(
@@ -19,6 +19,7 @@ pub fn add_marked(edit scorer: LineScorer, frame: Str) -> ignorable MarkedFrameR
     numbered(reports else panic("no bar")),
     apart,
     ignored: objects(words_that_start("(", frame)).map(object => object.0),
+    optional: numbered(words_that_start("[", frame)).map(object => object.0),
   )
 }
 
@@ -43,12 +44,12 @@ fn numbered(text: Str) -> List<(Int, F64)> {
   objects(text).map(((id, place)) => (id.to_int() else panic("not a number"), place))
 }
 
-const brackets = ascii_set("()")
+const brackets = ascii_set("()[]")
 
 fn objects(text: Str) -> List<(Text, F64)> {
   text.words().map(word => {
     (id, place) = word.trim_chars(brackets).cut('@')
-    (Text(id), place?.to_float() else panic("no place"))
+    (Text(id), if place == "NaN" { F64.nan() } else { place?.to_float() else panic("no place") })
   })
 }
 

@@ -1,5 +1,5 @@
-// `(a@0)` is an ignored reference.
-import idtrack { Scores }
+// `(a@0)` is an ignored reference, and `[1@0]` is an optional report.
+import idtrack { FrameError, InvalidDistance, Scores, TrackPair }
 import ./helpers { LineScorer, add_marked, apart, marked_story, scored_with_marks, told }
 
 test "an ignored reference excuses one report, and has no duplicate" {
@@ -86,6 +86,58 @@ test "a reference hasn't appeared until it's scored" {
 
 test "a mark for an id that isn't listed, or a second mark, does nothing" {
   var scorer = LineScorer.new(1.0)
-  scorer.add_marked_frame([("a", 0.0), ("b", 5.0)], [(1, 0.0)], apart, ignored: ["z", "b", "b"])
+  references: List<(Text, F64)> = [("a", 0.0), ("b", 5.0)]
+  scorer.add_marked_frame(references, [(1, 0.0)], apart, ignored: ["z", "b", "b"], optional: [9])
   expect scorer.scores() == Scores { frames: 1, references: 1, reports: 1, matches: 1, ignored: 1 }
+}
+
+test "an optional report is a match if it's assigned, and is otherwise excused" {
+  var scorer = LineScorer.new(1.0)
+  expect told(add_marked(edit scorer, "a@0 | [1@0] [2@0.5] [3@7] 4@9"))
+    == "a matches 1, 4 is a phantom, nothing excuses 2, nothing excuses 3"
+
+  expect scorer.scores()
+    == Scores { frames: 1, references: 1, reports: 2, matches: 1, phantoms: 1, excused: 2 }
+  expect scorer.scores().precision() == 0.5
+}
+
+test "an excused report shares no frame with a track" {
+  spare = "a@0 | 1@0 [2@0.5]"
+  scorer = scored_with_marks(["a@0 | 1@0", spare, spare, spare, "a@0 | 2@0", "a@0 | 2@0"])
+  scores = scorer.scores()
+  expect scores.references == 6 and scores.reports == 6
+  expect scores.excused == 3 and scores.switches == 1
+
+  tracks = scorer.pair_tracks()
+  expect tracks.pairs == [TrackPair<Text, Int> { reference: "a", report: 1, shared_frames: 4 }]
+  expect tracks.f1() == 2.0 / 3.0
+}
+
+test "a tie with an optional report goes by the order of the list" {
+  var first = LineScorer.new(1.0), second = LineScorer.new(1.0)
+  expect told(add_marked(edit first, "a@0 | [2@0] 1@0")) == "a matches 2, 1 is a phantom"
+  expect told(add_marked(edit second, "a@0 | 1@0 [2@0]")) == "a matches 1, nothing excuses 2"
+}
+
+test "the excused are in the order of the reports, whatever excused them" {
+  var scorer = LineScorer.new(1.0)
+  expect told(add_marked(edit scorer, "(a@0) (b@5) | 3@5 [2@9] [1@0]"))
+    == "b excuses 3, nothing excuses 2, a excuses 1"
+}
+
+test "marked objects are refused like any others, by their places in the lists" {
+  var scorer = LineScorer.new(1.0)
+  expect add_marked(edit scorer, "a@0 (a@5) | 1@0") fails FrameError.repeated_reference(1)
+  expect add_marked(edit scorer, "a@0 | 1@0 [1@5]") fails FrameError.repeated_report(1)
+  expect add_marked(edit scorer, "a@0 (b@NaN) | 1@0") fails FrameError.invalid_distance(
+    InvalidDistance { reference: 1, report: 0, .. }
+  )
+  expect add_marked(edit scorer, "(a@0) | 1@0 [2@0] [3@NaN]") fails FrameError.invalid_distance(
+    InvalidDistance { reference: 0, report: 2, .. }
+  )
+  expect scorer.scores() == Scores {}
+
+  expect told(add_marked(edit scorer, "(a@0) | [1@0]")) == "a excuses 1"
+  expect scorer.scores() == Scores { frames: 1, ignored: 1, excused: 1 }
+  expect scorer.scores().accuracy() is none and scorer.pair_tracks().f1() is none
 }
