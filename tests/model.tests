@@ -1,13 +1,19 @@
 // Compares the scorer with a slow reading of the rules, on small and crowded sequences. Ties leave
 // a choice of matches, so the model judges each frame's matches, and then works out all the rest
 // from the log of them.
-import idtrack { Event, EventKind, FrameResult, Scorer, Scores }
+import idtrack { Event, EventKind, Excuse, FrameResult, MarkedFrameResult, Match, Scorer, Scores }
 import random
 import ./helpers { apart }
 
 type Objects = List<(Int, F64)>
 type Pair = (Int, Int)
-data Shot { references: Objects, reports: Objects }
+
+data Shot {
+  references: Objects,
+  reports: Objects,
+  ignored: List<Int> = [],
+  optional: List<Int> = [],
+}
 
 const limit = 1.0
 const reference_ids: List<Int> = [0, 1, 2]
@@ -41,6 +47,43 @@ fn tangled_shots(seed: u64, frames: Size) -> List<Shot> {
     rng.shuffle(edit dealt)
     references.truncate(1 + rng.below(objects))
     Shot { references, reports: references.map(((id, place)) => (dealt[id], place)) }
+  })
+}
+
+// Marks about a third of the ids in each frame, whether or not they're listed there.
+fn with_marks(shots: [Shot], seed: u64) -> List<Shot> {
+  var rng = random.new(~seed)
+  shots.map(shot => Shot {
+    ..shot,
+    ignored: [0, 1, 2, 3].filter(_ => rng.below(3) == 0),
+    optional: report_ids.filter(_ => rng.below(3) == 0),
+  })
+}
+
+fn Shot.add_to(self, edit scorer: Scorer<Int, Int>) -> ignorable MarkedFrameResult<Int, Int> {
+  scorer.add_marked_frame(@references, @reports, apart, ignored: @ignored, optional: @optional)
+}
+
+// The frame as if the ignored references and these reports hadn't been listed.
+fn Shot.without(self, excused: [Excuse<Int, Int>]) -> Shot {
+  Shot {
+    references: @references.filter(object => not @ignored.has(object.0)),
+    reports: @reports.filter(object => excused.all(excuse => excuse.report != object.0)),
+  }
+}
+
+// The matches and the excuses by a reference, in the order of the references.
+fn Shot.assigned(self, frame: MarkedFrameResult<Int, Int>) -> List<Pair> {
+  matched = frame.matches.map(found => (found.reference, found.report))
+  taken = frame.excused.filter_map(excuse => excuse.reference.map(id => (id, excuse.report)))
+  (matched + taken).sorted_by(pair => @references.find_where(object => object.0 == pair.0) else -1)
+}
+
+fn Shot.excuses(self, assigned: [Pair]) -> List<Excuse<Int, Int>> {
+  @reports.map(object => object.0).filter_map(report => {
+    reference = assigned.first_where(pair => pair.1 == report).map(pair => pair.0)
+    is_excused = if reference is some(id) { @ignored.has(id) } else { @optional.has(report) }
+    if is_excused { Excuse { report, reference } } else { none }
   })
 }
 
@@ -181,19 +224,69 @@ test "they agree with the model when exchanges overlap" (seed: u64) {
   expect_model_agrees(tangled_shots(seed, 40))
 }
 
+test "they agree with the model when objects are marked" (seed: u64) {
+  expect_model_agrees_on_marks(with_marks(random_shots(seed), seed))
+}
+
+test "they agree with the model when exchanges overlap and objects are marked" (seed: u64) {
+  expect_model_agrees_on_marks(with_marks(tangled_shots(seed, 40), seed))
+}
+
 fn expect_model_agrees(shots: [Shot]) {
-  var scorer = Scorer<Int, Int>.new(limit), log = List<List<Pair>>(), total_distance = 0.0
+  var scorer = Scorer<Int, Int>.new(limit), log = List<List<Pair>>()
   for shot in shots {
     frame = scorer.add_frame(shot.references, shot.reports, apart)
     matched = pairs_of(frame)
     expect_best_matches(shot, log, matched)
-    expect frame.misses
-      == shot.references.map(object => object.0).filter(id => matched.all(pair => pair.0 != id))
-    expect frame.phantoms
-      == shot.reports.map(object => object.0).filter(id => matched.all(pair => pair.1 != id))
-    total_distance += shot.cost(matched)
+    expect_unmatched(shot, matched, frame.misses, frame.phantoms)
     log.push(matched)
   }
+
+  expect_history(scorer, shots, log, ignored: 0, excused: 0)
+}
+
+fn expect_model_agrees_on_marks(shots: [Shot]) {
+  var scorer = Scorer<Int, Int>.new(limit), log = List<List<Pair>>(), scored = List<Shot>()
+  var ignored = 0, excused = 0
+  for shot in shots {
+    frame = shot.add_to(edit scorer)
+    assigned = shot.assigned(frame)
+    expect_best_matches(shot, log, assigned)
+    expect frame.excused == shot.excuses(assigned)
+
+    left = shot.without(frame.excused)
+    matched = assigned.filter(pair => not shot.ignored.has(pair.0))
+    expect frame.matches.map(found => (found.reference, found.report)) == matched
+    expect frame.matches.all(found => left.reach((found.reference, found.report)) == found.distance)
+    expect_best_matches(left, log, matched)
+    expect_unmatched(left, matched, frame.misses, frame.phantoms)
+
+    ignored += shot.references.count(object => shot.ignored.has(object.0))
+    excused += frame.excused.size
+    scored.push(left)
+    log.push(matched)
+  }
+
+  expect_history(scorer, scored, log, ignored, excused)
+}
+
+fn expect_unmatched(shot: Shot, matched: [Pair], misses: List<Int>, phantoms: List<Int>) {
+  expect misses
+    == shot.references.map(object => object.0).filter(id => matched.all(pair => pair.0 != id))
+  expect phantoms
+    == shot.reports.map(object => object.0).filter(id => matched.all(pair => pair.1 != id))
+}
+
+// Checks the timeline and the scores, given the frames that were scored and their matches.
+fn expect_history(
+  scorer: Scorer<Int, Int>,
+  shots: [Shot],
+  log: [List<Pair>],
+  ignored: Size,
+  excused: Size,
+) {
+  var total_distance = 0.0
+  for index, shot in shots { total_distance += shot.cost(log[index]) }
 
   kinds_by_frame = List.filled_by(shots.size, frame => model_events(shots, log[..frame + 1]))
   expect scorer.timeline() == model_timeline(kinds_by_frame)
@@ -212,6 +305,8 @@ fn expect_model_agrees(shots: [Shot]) {
     swaps: all_kinds.count(kind => kind is :swap(_, _)),
     breaks: all_kinds.count(kind => kind is :rejoined(_)),
     total_distance,
+    ignored,
+    excused,
   }
 
   expect 2 * scores.swaps <= scores.switches
@@ -279,6 +374,90 @@ test "renaming the reports changes nothing but the names" (seed: u64) {
     == plain.pair_tracks().pairs.map(pair => (pair.reference, "#{names[pair.report - 10]}"))
 }
 
+test "renaming the reports changes nothing but the names when objects are marked" (seed: u64) {
+  var rng = random.new(seed), names = report_ids
+  rng.shuffle(edit names)
+
+  var plain = Scorer<Int, Int>.new(limit), renamed = Scorer<Int, Int>.new(limit)
+  for shot in with_marks(random_shots(seed), seed) {
+    expected = shot.add_to(edit plain)
+    found = Shot {
+      ..shot,
+      reports: shot.reports.map(((id, place)) => (names[id - 10], place)),
+      optional: shot.optional.map(id => names[id - 10]),
+    }.add_to(edit renamed)
+
+    expect found == MarkedFrameResult<Int, Int> {
+      matches: expected.matches.map(each => Match { ..each, report: names[each.report - 10] }),
+      misses: expected.misses,
+      phantoms: expected.phantoms.map(id => names[id - 10]),
+      excused: expected.excused.map(each => Excuse { ..each, report: names[each.report - 10] }),
+    }
+  }
+
+  expect renamed.scores() == plain.scores()
+  expect renamed.pair_tracks().pairs.map(pair => (pair.reference, pair.report))
+    == plain.pair_tracks().pairs.map(pair => (pair.reference, names[pair.report - 10]))
+}
+
+test "marks don't change how a frame is assigned, even in a tie" (seed: u64) {
+  var scorer = Scorer<Int, Int>.new(limit)
+  for shot in with_marks(random_shots(seed), seed) {
+    var unmarked = copy scorer
+    expect shot.assigned(shot.add_to(edit scorer))
+      == pairs_of(unmarked.add_frame(shot.references, shot.reports, apart))
+  }
+}
+
+test "a frame with no marks is scored alike by either call" (seed: u64) {
+  var rng = random.new(seed)
+  var plain = Scorer<Int, Int>.new(limit), mixed = Scorer<Int, Int>.new(limit)
+  for shot in random_shots(seed) {
+    plain.add_frame(shot.references, shot.reports, apart)
+    if rng.below(2) == 0 {
+      mixed.add_frame(shot.references, shot.reports, apart)
+    } else {
+      expect shot.add_to(edit mixed).excused.is_empty()
+    }
+  }
+
+  expect_same_answers(mixed, plain)
+}
+
+// Sums of these don't tie as those of `apart` do, so long as no two objects are in one place.
+fn squared_apart(a: F64, b: F64) -> F64 { (a - b) * (a - b) }
+
+fn jiggled(objects: Objects, edit rng: random.Rng) -> Objects {
+  objects.map(((id, place)) => (id, place + rng.float()))
+}
+
+test "where nothing ties, the answers are those without the ignored and the excused" (seed: u64) {
+  var rng = random.new(seed)
+  var marked = Scorer<Int, Int>.new(limit), plain = Scorer<Int, Int>.new(limit)
+  for drawn in with_marks(random_shots(seed), seed) {
+    shot = Shot {
+      ..drawn,
+      references: jiggled(drawn.references, edit rng),
+      reports: jiggled(drawn.reports, edit rng),
+    }
+
+    frame = marked.add_marked_frame(
+      shot.references, shot.reports, squared_apart, shot.ignored, shot.optional,
+    )
+    left = shot.without(frame.excused)
+    expect plain.add_frame(left.references, left.reports, squared_apart).matches == frame.matches
+  }
+
+  expect_same_answers(marked, plain)
+}
+
+// Compares all but the counts of what `marked` left out.
+fn expect_same_answers(marked: Scorer<Int, Int>, plain: Scorer<Int, Int>) {
+  expect Scores { ..marked.scores(), ignored: 0, excused: 0 } == plain.scores()
+  expect marked.timeline() == plain.timeline()
+  expect marked.pair_tracks() == plain.pair_tracks()
+}
+
 test "renaming the references changes nothing but the names" (seed: u64) {
   var plain = Scorer<Int, Int>.new(limit), renamed = Scorer<Int, Int>.new(limit)
   for shot in random_shots(seed) {
@@ -313,6 +492,26 @@ test "frames whose distance function fails leave no trace" (seed: u64) {
 
     expect troubled.add_frame(shot.references, shot.reports, apart_on_the_line)
       == plain.add_frame(shot.references, shot.reports, apart)
+  }
+
+  expect troubled.scores() == plain.scores()
+  expect troubled.timeline() == plain.timeline()
+  expect troubled.pair_tracks() == plain.pair_tracks()
+}
+
+test "marked frames whose distance function fails leave no trace" (seed: u64) {
+  var plain = Scorer<Int, Int>.new(limit), troubled = Scorer<Int, Int>.new(limit)
+  others = random_shots(seed +% 1)
+  for index, shot in with_marks(random_shots(seed), seed) {
+    expect troubled.add_marked_frame(
+      others[index].references + [(7, 0.0)],
+      others[index].reports + [(17, -1.0)],
+      apart_on_the_line,
+      ignored: [7],
+      optional: [17],
+    ) fails OffTheLine {}
+
+    expect shot.add_to(edit troubled) == shot.add_to(edit plain)
   }
 
   expect troubled.scores() == plain.scores()
