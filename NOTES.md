@@ -26,6 +26,7 @@ There are none.
 - Within a frame, the timeline has the references' events, then swaps, and then the reports' events. References and reports go in the order of that frame's lists, and a reference is found again before it switches.
 - A swap names first the reference that appeared first. Swaps in one frame go in the order of the first listed reference that completes each.
 - A mark for an id that isn't listed in that frame does nothing, and nor does a second mark.
+- The matches have the least total distance by themselves too, to within the same one part in 10^11, however large the distances of the excuses are.
 - A reference first appears in the first frame that lists it and doesn't ignore it. That sets the order of a swap's names, and of the pairs of whole tracks.
 - Tracks that were never within the limit of each other are left out of the pairing of whole tracks.
 - The limit may be infinite, and then any finite distance can match. If their total is too large for a float, `total_distance` is infinite, and `mean_distance()` is still right.

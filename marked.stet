@@ -30,7 +30,7 @@ pub fn Scorer.add_marked_frame<ReferenceId, ReportId, Reference, Report, E>(
   }
 
   marked = Marks { is_ignored: flags(references, ignored), is_optional: flags(reports, optional) }
-  assigned = whole.match_objects(@sequence.pairings)
+  assigned = whole.match_objects(@sequence.pairings, marked.is_ignored)
   excused = outcome.describe_excuses(references, reports, marked, assigned)
   scored = marked.leave_out(whole.options, assigned)
 

@@ -22,6 +22,9 @@ const headroom = 1.0 / 4_294_967_296.0 / 4_294_967_296.0
 // A cost that's this many times the total may have rounded away ten of the total's bits.
 const outsized = 1024.0
 
+// The rounding of a total that's this many times another is still within 1 part in 10^11 of that.
+const dwarfing = 32.0
+
 // Rows that are left out are counted apart from the amount, and outweigh any amount. One large
 // penalty in their place would swallow the small differences between costs.
 data Cost { left_out: Int = 0, amount: F64 = 0.0 }
@@ -86,6 +89,42 @@ pub fn solve(options: [List<Option>], columns: Size, goal: Goal) -> Matching {
     if total <= 0.0 or total * outsized >= ceiling { return matching }
     ceiling = 2.0 * total
   }
+}
+
+// Solves for the most pairs, when the caller will drop the flagged rows and their columns. What's
+// left has the least total too, however much the dropped pairs cost.
+pub fn solve_for_rest(
+  take options: List<List<Option>>,
+  columns: Size,
+  is_dropped: [Bool],
+) -> Matching {
+  loop {
+    matching = solve(options, columns, :most_pairs)
+
+    // A best matching is still one when its own pairs get cheaper, and no other becomes one. So if
+    // the dropped pairs may have rounded away the differences between the rest, they're made free.
+    dropped = make_free(edit options, matching, is_dropped)
+    if dropped == 0.0 { return matching }
+    rest = cost_in_all(options, matching)
+    if rest == 0.0 or dropped <= rest * dwarfing { return matching }
+  }
+}
+
+// Sets the cost of each flagged row's pair to 0, and returns what they cost in all.
+fn make_free(edit options: List<List<Option>>, matching: Matching, is_flagged: [Bool]) -> F64 {
+  var total = 0.0
+  for row, flag in is_flagged {
+    if flag and matching.column_of[row] is some(column) {
+      total += cost_of(options[row], column)
+      options[row] = options[row].map(option => if option.column == column {
+        Option { column, cost: 0.0 }
+      } else {
+        option
+      })
+    }
+  }
+
+  total
 }
 
 // Solves the problem as if no cost were above the ceiling.

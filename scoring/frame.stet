@@ -46,7 +46,8 @@ pub fn peek_at_tracks<Id: Key + Copy + Owned, Value>(
 
 // Matches rows with columns. `pairings` is between tracks, and each one that's within the limit is
 // kept. The objects that are left are assigned at least cost. A new track needn't be in `pairings`.
-pub fn Frame.match_objects(self, pairings: Matching) -> Matching {
+// Ignored rows take part as equals, but the rounding of their distances is kept from the others'.
+pub fn Frame.match_objects(self, pairings: Matching, is_ignored: [Bool] = []) -> Matching {
   claim result.has_shape(@references.size, @reports.size)
   claim is_allowed(result, @options)
   claim if @is_valid() { @keeps(pairings, result) }
@@ -54,12 +55,13 @@ pub fn Frame.match_objects(self, pairings: Matching) -> Matching {
   claim if @is_valid() { @has_most_matches(pairings, result) }
 
   carried = @carry(pairings)
-  open_options = List.filled_by(@options.size, row => {
+  remaining = List.filled_by(@options.size, row => {
     if carried.column_of[row] is not none { return [] }
     @options[row].filter(option => carried.row_of[option.column] is none)
   })
 
-  var matching = assignment.solve(open_options, @reports.size, :most_pairs)
+  spec open_options = remaining
+  var matching = assignment.solve_for_rest(remaining, @reports.size, is_ignored)
   spec solved = matching
   prove every row, partner in solved.column_of {
     if partner is some(column) {

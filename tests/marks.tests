@@ -1,5 +1,6 @@
 // `(a@0)` is an ignored reference, and `[1@0]` is an optional report.
-import idtrack { FrameError, InvalidDistance, Scores, TrackPair }
+import idtrack { FrameError, InvalidDistance, Scorer, Scores, TrackPair }
+import random
 import ./helpers { LineScorer, add_marked, apart, marked_story, scored_with_marks, told }
 
 test "an ignored reference excuses one report, and has no duplicate" {
@@ -140,4 +141,53 @@ test "marked objects are refused like any others, by their places in the lists" 
   expect told(add_marked(edit scorer, "(a@0) | [1@0]")) == "a excuses 1"
   expect scorer.scores() == Scores { frames: 1, ignored: 1, excused: 1 }
   expect scorer.scores().accuracy() is none and scorer.pair_tracks().f1() is none
+}
+
+// Each reference's value is its distance to each report. Those that have a negative id are ignored.
+fn total_distance(references: [(Int, List<F64>)], reports: [Int]) -> (F64, List<Int>) {
+  var scorer = Scorer<Int, Int>.new(F64.infinity())
+  frame = scorer.add_marked_frame(
+    references,
+    reports.map(id => (id, id)),
+    (row, column) => row[column],
+    ignored: references.map(object => object.0).filter(id => id < 0),
+  )
+
+  (scorer.scores().total_distance, frame.excused.map(excuse => excuse.report))
+}
+
+test "a huge distance that's excused doesn't hide a difference between the matches" {
+  far = F64.infinity()
+  references: List<(Int, List<F64>)> = [
+    (1, [7.0, far, 2.0]),
+    (-1, [2e18, 2e18, 1e18]),
+    (2, [4.0, far, 0.0]),
+  ]
+  expect total_distance(references, [0, 1, 2]) == (6.0, [1])
+}
+
+test "whatever is excused, the matches total what they would without it" (seed: u64) {
+  var rng = random.new(seed)
+  reports = List.filled_by(each(3, 4, 6), id => id)
+  sizes = [1.0, 1e3, 1e9, 1e18, 1e40, 1e300]
+  for _ in 0..20 {
+    references = reports.map(index => {
+      is_ignored = rng.below(3) == 0
+      size = if is_ignored or rng.below(8) == 0 { sizes[rng.below(sizes.size)] } else { 1.0 }
+      row = reports.map(_ => if rng.below(4) == 0 {
+        F64.infinity()
+      } else {
+        size * (F64(rng.below(9)) + 1e-9 * rng.float())
+      })
+
+      (if is_ignored { -1 - index } else { index }, row)
+    })
+
+    (total, excused) = total_distance(references, reports)
+    (alone, _) = total_distance(
+      references.filter(object => object.0 >= 0),
+      reports.filter(id => not excused.has(id)),
+    )
+    expect (total - alone).abs() <= alone * 1e-11
+  }
 }
