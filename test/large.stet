@@ -30,6 +30,45 @@ fn long_sequence(objects: Size, frames: Size) -> Bool {
     and scorer.pair_tracks().shared_frames() == objects * 100
 }
 
+// A herd on a grid, of which a different third is ignored in each frame. The tracker follows them
+// all, and has a spare report beside each one, which is optional.
+fn marked_herd(objects: Size, frames: Size) -> Bool {
+  var scorer = Scorer<Int, Int>.new(1.0)
+  herd = List.filled_by(objects, id => (id, Point { x: F64(id % 40) * 3.0, y: F64(id / 40) * 3.0 }))
+  spares = herd.map(((id, point)) => (objects + id, Point { ..point, x: point.x + 0.5 }))
+  reports = spares + herd
+  optional = spares.map(spare => spare.0)
+  for frame in 0..frames {
+    ignored = herd.map(animal => animal.0).filter(id => id % 3 == frame % 3)
+    scorer.add_marked_frame(herd, reports, apart, ignored, optional)
+  }
+
+  scores = scorer.scores()
+  scores.ignored == frames * objects / 3
+    and scores.excused == frames * objects + scores.ignored
+    and scorer.timeline().is_empty()
+    and scorer.pair_tracks().f1() == 1.0
+}
+
+// Every pair is within the limit, and all but one in `scored_every` references are ignored.
+fn marked_crowd(objects: Size, scored_every: Size) -> Bool {
+  var scorer = Scorer<Int, Int>.new(F64.infinity()), rng = random.new(2)
+  references = scatter(edit rng, objects, 0)
+  reports = scatter(edit rng, 2 * objects, 0)
+  scorer.add_marked_frame(
+    references,
+    reports,
+    apart,
+    ignored: references.map(object => object.0).filter(id => id % scored_every != 0),
+    optional: reports.map(object => object.0),
+  )
+
+  scores = scorer.scores()
+  scores.matches == objects / scored_every
+    and scores.excused == 2 * objects - scores.matches
+    and scores.accuracy() == 1.0
+}
+
 // In each frame, every report is new and every pair is within the limit.
 fn crowd(references: Size, reports: Size, frames: Size, distance: fn(Point, Point) -> F64) -> Bool {
   var scorer = Scorer<Int, Int>.new(F64.infinity()), rng = random.new(2)
@@ -72,4 +111,8 @@ fn main() {
   timed("1,000 by 1,000, all tied", () => crowd(1_000, 1_000, 1, (_, _) => 1.0))
   timed("1,000 by 2,000, all within the limit", () => crowd(1_000, 2_000, 1, apart))
   timed("2,000 by 1,000, all within the limit", () => crowd(2_000, 1_000, 1, apart))
+  timed("3 marked objects, 1,000,000 frames", () => marked_herd(3, 1_000_000))
+  timed("999 marked objects, 300 frames", () => marked_herd(999, 300))
+  timed("1,000 by 2,000, half ignored", () => marked_crowd(1_000, 2))
+  timed("1,000 by 2,000, nearly all ignored", () => marked_crowd(1_000, 100))
 }
