@@ -17,6 +17,138 @@ pub fn Scorer.add_marked_frame<ReferenceId, ReportId, Reference, Report, E>(
   ignored: [ReferenceId] = [],
   optional: [ReportId] = [],
 ) -> ignorable MarkedFrameResult<ReferenceId, ReportId> fails FrameError | E {
+  claim succeeds
+    == (input.has_distinct_ids(references)
+      and input.has_distinct_ids(reports)
+      and references.all(
+        reference => reports.all(report => distance(reference.1, report.1) >= 0.0)
+      ))
+
+  claim if fails { identical(self, old self) }
+  claim identical(@limit, old @limit)
+
+  // Each object comes to exactly one end, and the lists hold nothing else.
+  claim if succeeds {
+    every reference in references {
+      is_exactly_one(
+        outcome.has_reference(result.matches, reference.0),
+        result.misses.has(reference.0),
+        ignored.has(reference.0),
+      )
+    }
+  }
+
+  claim if succeeds {
+    every report in reports {
+      is_exactly_one(
+        outcome.has_report(result.matches, report.0),
+        result.phantoms.has(report.0),
+        outcome.has_excuse(result.excused, report.0),
+      )
+    }
+  }
+
+  spec ignored_count = references.count(reference => ignored.has(reference.0))
+  claim if succeeds {
+    result.matches.size + result.misses.size + ignored_count == references.size
+      and result.matches.size + result.phantoms.size + result.excused.size == reports.size
+  }
+
+  claim if succeeds {
+    @scores().matches == (old self).scores().matches + result.matches.size
+      and @scores().references == (old self).scores().references + references.size - ignored_count
+      and @scores().reports == (old self).scores().reports + reports.size - result.excused.size
+      and @scores().ignored == (old self).scores().ignored + ignored_count
+      and @scores().excused == (old self).scores().excused + result.excused.size
+  }
+
+  claim if succeeds { outcome.is_one_to_one(result.matches) }
+  claim if succeeds {
+    every found in result.matches {
+      input.is_within(found.distance, @limit) and any reference in references {
+        any report in reports {
+          found.reference == reference.0
+            and found.report == report.0
+            and identical(found.distance, distance(reference.1, report.1))
+        }
+      }
+    }
+  }
+
+  // A report is only excused by an ignored reference within the limit, or by being optional.
+  claim if succeeds {
+    every excuse in result.excused {
+      if excuse.reference is some(id) {
+        ignored.has(id) and any reference in references {
+          any report in reports {
+            id == reference.0
+              and excuse.report == report.0
+              and input.is_within(distance(reference.1, report.1), @limit)
+          }
+        }
+      } else {
+        optional.has(excuse.report)
+      }
+    }
+  }
+
+  // An ignored reference excuses one report at most.
+  claim if succeeds {
+    every one in result.excused {
+      every other in result.excused {
+        if one.reference is not none and one.reference == other.reference {
+          one.report == other.report
+        }
+      }
+    }
+  }
+
+  // An optional report is never held against the tracker.
+  claim if succeeds {
+    every report in result.phantoms { not optional.has(report) }
+  }
+
+  // No reference goes without a report that's within the limit and goes without too.
+  claim if succeeds {
+    every reference in references {
+      every report in reports {
+        if input.is_within(distance(reference.1, report.1), @limit) {
+          result.has_assigned_either(reference.0, report.0)
+        }
+      }
+    }
+  }
+
+  // A pairing within the limit keeps its report, whoever is ignored.
+  claim if succeeds {
+    every reference in references {
+      every report in reports {
+        if (old self).is_paired(reference.0, report.0)
+            and input.is_within(distance(reference.1, report.1), @limit) {
+          if ignored.has(reference.0) {
+            any excuse in result.excused {
+              excuse.report == report.0 and excuse.reference is some(id) and id == reference.0
+            }
+          } else {
+            outcome.has_match(result.matches, reference.0, report.0)
+          }
+        }
+      }
+    }
+  }
+
+  // Only the matches and misses change what's remembered, so an excuse makes no pairing, ends none,
+  // and neither adds a switch or a break nor hides a later one.
+  claim if succeeds { @has_pairings_after(old self, result.matches) }
+  claim if succeeds { @counts_changes(old self, result.matches) }
+  claim if succeeds {
+    @remembers(old self, FrameResult {
+      matches: result.matches,
+      misses: result.misses,
+      phantoms: result.phantoms,
+    })
+  }
+
   if input.find_repeat(references) is some(index) { fail FrameError.repeated_reference(index) }
   if input.find_repeat(reports) is some(index) { fail FrameError.repeated_report(index) }
   options = input.measure(references, reports, @limit, distance)
@@ -33,20 +165,41 @@ pub fn Scorer.add_marked_frame<ReferenceId, ReportId, Reference, Report, E>(
   assigned = whole.match_objects(@sequence.pairings, marked.is_ignored)
   excused = outcome.describe_excuses(references, reports, marked, assigned)
   scored = marked.leave_out(whole.options, assigned)
+  scored_references = pick_ids(references, scored.rows)
+  scored_reports = pick_ids(reports, scored.columns)
 
-  FrameResult { matches, misses, phantoms } = @add_scored(
-    pick_ids(references, scored.rows),
-    pick_ids(reports, scored.columns),
-    scored.options,
-    scored.matching,
-  )
-
+  spec left = scored
+  described = @add_scored(scored_references, scored_reports, scored.options, scored.matching)
   @sequence.count_left_out(references.size - scored.rows.size, excused.size)
+  proof whole_is_described(
+    described, references, reports, whole.options, marked, assigned, left, scored_references,
+    scored_reports,
+  )
+  proof counts_agree(
+    references,
+    reference => ignored.has(reference.0),
+    marked.is_ignored,
+    flag => flag,
+  )
+  prove whole.is_valid()
+  prove every row, reference in references {
+    every column, report in reports {
+      (old self).sequence.pairings.has_pair(whole.references[row], whole.reports[column])
+        == (old self).is_paired(reference.0, report.0)
+    }
+  }
+
+  FrameResult { matches, misses, phantoms } = take described
   MarkedFrameResult { matches, misses, phantoms, excused }
 }
 
 // The ids of the objects at these indexes, each with its index for a value.
-fn pick_ids<Id: Copy + Owned, Value>(objects: [(Id, Value)], indexes: [Size]) -> List<(Id, Size)> {
+fn pick_ids<Id: Key + Copy + Owned, Value>(
+  objects: [(Id, Value)],
+  indexes: [Size],
+) -> List<(Id, Size)> {
+  claim are_picked(result, objects, indexes)
+
   indexes.map(index => (objects[index].0, index))
 }
 
@@ -58,12 +211,49 @@ fn Scorer.add_scored(
   take options: List<List<Option>>,
   matching: Matching,
 ) -> FrameResult<ReferenceId, ReportId> {
+  proved require input.has_distinct_ids(references), input.has_distinct_ids(reports)
+
+  claim identical(@limit, old @limit)
+  claim outcome.is_description(result, references, reports, old options, matching)
+  claim outcome.is_one_to_one(result.matches) and result.matches.size == matching.size
+  claim result.matches.size + result.misses.size == references.size
+  claim result.matches.size + result.phantoms.size == reports.size
+  claim @has_pairings_after(old self, result.matches)
+  claim @counts_changes(old self, result.matches)
+  claim @remembers(old self, result)
+
   numbered = Frame {
     references: number_tracks(edit @reference_ids, references),
     reports: number_tracks(edit @report_ids, reports),
     options,
   }
 
+  prove @sequence.can_add(numbered, @reference_ids.size, @report_ids.size)
   @sequence.add_matched(numbered, matching, @reference_ids.size, @report_ids.size)
-  outcome.describe(references, reports, numbered.options, matching)
+  described = outcome.describe(references, reports, numbered.options, matching)
+  proof pairings_come_from_matches(old self, self, numbered, matching, described.matches)
+  proof changes_are_counted(old self, self, numbered, matching, described.matches)
+  proof tracks_are_remembered(old self, self, numbered, matching, described)
+  described
+}
+
+spec fn is_exactly_one(a: Bool, b: Bool, c: Bool) -> Bool {
+  if a { not b and not c } else { b != c }
+}
+
+// Whether the pairings are these matches, and those from `before` that share no track with them.
+spec fn Scorer.has_pairings_after(
+  self,
+  before: Scorer<ReferenceId, ReportId>,
+  matches: [Match<ReferenceId, ReportId>],
+) -> Bool {
+  every reference: ReferenceId {
+    every report: ReportId {
+      @is_paired(reference, report)
+        == (outcome.has_match(matches, reference, report)
+          or before.is_paired(reference, report)
+            and not outcome.has_reference(matches, reference)
+            and not outcome.has_report(matches, report))
+    }
+  }
 }

@@ -1,6 +1,6 @@
 // This file is only here for its proofs. Generic code is proved for the types and functions that
 // it's called with, and this makes those calls.
-import ./idtrack { Event, FrameResult, Scorer, Scores, TrackPairing }
+import ./idtrack { Event, FrameResult, MarkedFrameResult, Scorer, Scores, TrackPairing }
 import ./scoring/frame { Frame, are_distinct, with_new_ids }
 import ./scoring/input { has_distinct_ids }
 
@@ -18,6 +18,15 @@ spec fn AnyFrame.is_valid(self) -> Bool {
 
 pub fn add_any_frame(edit scorer: Scorer<Text, Size>, frame: AnyFrame) -> FrameResult<Text, Size> {
   scorer.add_frame(frame.references, frame.reports, look_up)
+}
+
+pub fn add_any_marked_frame(
+  edit scorer: Scorer<Text, Size>,
+  frame: AnyFrame,
+  ignored: [Text],
+  optional: [Size],
+) -> MarkedFrameResult<Text, Size> {
+  scorer.add_marked_frame(frame.references, frame.reports, look_up, ignored, optional)
 }
 
 pub fn pair_any_tracks(scorer: Scorer<Text, Size>) -> TrackPairing<Text, Size> {

@@ -98,7 +98,13 @@ pub fn solve_for_rest(
   columns: Size,
   is_dropped: [Bool],
 ) -> Matching {
+  claim result.has_shape(old options.size, columns)
+  claim is_allowed(result, old options)
+  claim is_maximal(result, old options) and is_largest(result, old options)
+
   loop {
+    invariant offers_the_same(options, old options)
+
     matching = solve(options, columns, :most_pairs)
 
     // A best matching is still one when its own pairs get cheaper, and no other becomes one. So if
@@ -112,8 +118,12 @@ pub fn solve_for_rest(
 
 // Sets the cost of each flagged row's pair to 0, and returns what they cost in all.
 fn make_free(edit options: List<List<Option>>, matching: Matching, is_flagged: [Bool]) -> F64 {
+  claim offers_the_same(options, old options)
+
   var total = 0.0
   for row, flag in is_flagged {
+    invariant offers_the_same(options, old options)
+
     if flag and matching.column_of[row] is some(column) {
       total += cost_of(options[row], column)
       options[row] = options[row].map(option => if option.column == column {
@@ -374,6 +384,14 @@ fn Search.net_cost(self, column: Size, cost: F64) -> Cost {
 
 pub spec fn offers(row_options: [Option], column: Int) -> Bool {
   any option in row_options { option.column == column }
+}
+
+// Whether the two differ only in their costs.
+spec fn offers_the_same(options: [List<Option>], others: [List<Option>]) -> Bool {
+  options.size == others.size and every row, row_options in options {
+    row_options.size == others[row].size
+      and every index, option in row_options { option.column == others[row][index].column }
+  }
 }
 
 // Whether every row that has a column has one of its own options.

@@ -41,6 +41,11 @@ pub fn peek_at_tracks<Id: Key + Copy + Owned, Value>(
   known: Set<Id>,
   objects: [(Id, Value)],
 ) -> List<Size> {
+  claim result.size == objects.size
+  claim every index, object in objects {
+    result[index] == (known.position(object.0) else (known.size + index))
+  }
+
   List.filled_by(objects.size, index => known.position(objects[index].0) else (known.size + index))
 }
 

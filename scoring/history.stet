@@ -40,6 +40,7 @@ pub fn History.record(edit self, frame: Frame, matching: Matching, swaps: [Swap]
   claim @scores.matches == old @scores.matches + matching.size
   claim @scores.references == old @scores.references + frame.references.size
   claim @scores.reports == old @scores.reports + frame.reports.size
+  claim @scores.ignored == old @scores.ignored and @scores.excused == old @scores.excused
 
   claim @scores.duplicates
     == old @scores.duplicates + frame.duplicates(matching, frame.reports.size)
@@ -79,6 +80,14 @@ pub fn History.record(edit self, frame: Frame, matching: Matching, swaps: [Swap]
 }
 
 pub fn History.count_left_out(edit self, ignored: Size, excused: Size) {
+  claim identical(self, History {
+    ..old self,
+    scores: Scores { ..old @scores, ignored: @scores.ignored, excused: @scores.excused },
+  })
+
+  claim @scores.ignored == old @scores.ignored + ignored
+  claim @scores.excused == old @scores.excused + excused
+
   @scores.ignored += ignored
   @scores.excused += excused
 }

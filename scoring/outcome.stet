@@ -137,8 +137,20 @@ pub fn describe_excuses<ReferenceId: Key + Copy + Owned, ReportId: Key + Copy + 
   marks: Marks,
   assigned: Matching,
 ) -> List<Excuse<ReferenceId, ReportId>> {
+  spec is_valid = marks.fits(assigned) and assigned.has_shape(references.size, reports.size)
+
+  claim if is_valid { result.size == marks.excuses_among(assigned, reports.size) }
+  claim if is_valid {
+    lists_excuses(result, reports.size, references, reports, marks, assigned)
+  }
+
   var excused = List<Excuse<ReferenceId, ReportId>>()
   for column, partner in assigned.row_of {
+    invariant if is_valid { excused.size == marks.excuses_among(assigned, column) }
+    invariant if is_valid {
+      lists_excuses(excused, column, references, reports, marks, assigned)
+    }
+
     if marks.is_excused(assigned, column) {
       excused.push(Excuse {
         report: reports[column].0,
@@ -148,6 +160,96 @@ pub fn describe_excuses<ReferenceId: Key + Copy + Owned, ReportId: Key + Copy + 
   }
 
   excused
+}
+
+// Whether `frame` says what became of each of these objects, and names no others.
+pub spec fn is_description<ReferenceId: Equal, ReportId: Equal, Reference, Report>(
+  frame: FrameResult<ReferenceId, ReportId>,
+  references: [(ReferenceId, Reference)],
+  reports: [(ReportId, Report)],
+  options: [List<assignment.Option>],
+  matching: Matching,
+) -> Bool {
+  matching.has_shape(references.size, reports.size)
+    and (every found in frame.matches {
+      any row in 0..references.size {
+        describes(found, row, references, reports, options, matching)
+      }
+    })
+    and (every row, partner in matching.column_of {
+      if partner is some(column) {
+        has_match(frame.matches, references[row].0, reports[column].0)
+      }
+    })
+    and (every row, reference in references {
+      frame.misses.has(reference.0) == (matching.column_of[row] is none)
+    })
+    and (every column, report in reports {
+      frame.phantoms.has(report.0) == (matching.row_of[column] is none)
+    })
+    and (every id in frame.misses {
+      any reference in references { reference.0 == id }
+    })
+    and every id in frame.phantoms {
+      any report in reports { report.0 == id }
+    }
+}
+
+// Whether these are the excuses of the first columns.
+pub spec fn lists_excuses<ReferenceId: Equal, ReportId: Equal, Reference, Report>(
+  excused: [Excuse<ReferenceId, ReportId>],
+  columns: Int,
+  references: [(ReferenceId, Reference)],
+  reports: [(ReportId, Report)],
+  marks: Marks,
+  assigned: Matching,
+) -> Bool {
+  (every excuse in excused {
+    any column in 0..columns {
+      marks.excuses(assigned, column)
+        and is_excuse_of(excuse, column, references, reports, assigned)
+    }
+  })
+    and every column in 0..columns {
+      if marks.excuses(assigned, column) {
+        any excuse in excused { is_excuse_of(excuse, column, references, reports, assigned) }
+      }
+    }
+}
+
+// Whether `excuse` names this column's report, and the reference that it was assigned to.
+pub spec fn is_excuse_of<ReferenceId: Equal, ReportId: Equal, Reference, Report>(
+  excuse: Excuse<ReferenceId, ReportId>,
+  column: Int,
+  references: [(ReferenceId, Reference)],
+  reports: [(ReportId, Report)],
+  assigned: Matching,
+) -> Bool {
+  reports.get(column) is some(report)
+    and report.0 == excuse.report
+    and if assigned.row_of.get(column) is some(some(row)) {
+      row < references.size and excuse.reference is some(id) and id == references[row].0
+    } else {
+      excuse.reference is none
+    }
+}
+
+pub spec fn has_excuse<ReferenceId: Equal, ReportId: Equal>(
+  excused: [Excuse<ReferenceId, ReportId>],
+  report: ReportId,
+) -> Bool {
+  any excuse in excused { excuse.report == report }
+}
+
+// Whether the reference has a match or excused a report, or the report has a reference.
+pub spec fn MarkedFrameResult.has_assigned_either<ReferenceId: Equal, ReportId: Equal>(
+  self,
+  reference: ReferenceId,
+  report: ReportId,
+) -> Bool {
+  has_reference(@matches, reference) or has_report(@matches, report) or any excuse in @excused {
+    excuse.reference is some(id) and (id == reference or excuse.report == report)
+  }
 }
 
 pub spec fn has_match<ReferenceId: Equal, ReportId: Equal>(
