@@ -10,7 +10,7 @@ part marked, proofs/ids, proofs/marks
 import ./scoring/assignment { Option, offers }
 import ./scoring/frame { Frame, is_near_any, number_tracks, peek_at_tracks, with_new_ids }
 import ./scoring/input
-import ./scoring/marks { Marks, Scored, flags }
+import ./scoring/marks { Marks, Scored, flags, is_rising }
 import ./scoring/matching { Matching, paired_rows }
 import ./scoring/outcome
 import ./scoring/scores

@@ -113,7 +113,7 @@ pub fn Scorer.add_marked_frame<ReferenceId, ReportId, Reference, Report, E>(
     every reference in references {
       every report in reports {
         if input.is_within(distance(reference.1, report.1), @limit) {
-          result.has_assigned_either(reference.0, report.0)
+          outcome.has_assigned_either(result, reference.0, report.0)
         }
       }
     }
@@ -149,6 +149,25 @@ pub fn Scorer.add_marked_frame<ReferenceId, ReportId, Reference, Report, E>(
     })
   }
 
+  // No other way to assign these objects keeps those pairings and assigns more of them.
+  spec distances =
+    references.map(reference => reports.map(report => distance(reference.1, report.1)))
+  claim if succeeds {
+    (old self).allows_at_most(
+      result.matches.size + outcome.count_taken(result.excused),
+      references,
+      reports,
+      distances,
+    )
+  }
+
+  // A duplicate is a phantom that's within the limit of a reference that isn't ignored.
+  claim if succeeds {
+    @scores().duplicates
+      == (old self).scores().duplicates
+        + @duplicates_beside(references, ignored, result.phantoms, reports, distances)
+  }
+
   if input.find_repeat(references) is some(index) { fail FrameError.repeated_reference(index) }
   if input.find_repeat(reports) is some(index) { fail FrameError.repeated_report(index) }
   options = input.measure(references, reports, @limit, distance)
@@ -181,13 +200,16 @@ pub fn Scorer.add_marked_frame<ReferenceId, ReportId, Reference, Report, E>(
     marked.is_ignored,
     flag => flag,
   )
-  prove whole.is_valid()
-  prove every row, reference in references {
-    every column, report in reports {
-      (old self).sequence.pairings.has_pair(whole.references[row], whole.reports[column])
-        == (old self).is_paired(reference.0, report.0)
-    }
-  }
+  proof peeking_finds_pairings(old self, references, reports, whole)
+  proof no_rival_has_more(old self, references, reports, distances, whole, assigned)
+  proof matches_are_measured(
+    described, references, reports, distances, @limit, whole, marked, assigned,
+  )
+  proof pairs_are_matches_or_excuses(marked, assigned, whole.options, left)
+  proof scored_duplicates_are_counted(
+    self, references, ignored, described.phantoms, reports, distances, whole, marked, assigned,
+    left,
+  )
 
   FrameResult { matches, misses, phantoms } = take described
   MarkedFrameResult { matches, misses, phantoms, excused }
@@ -218,6 +240,8 @@ fn Scorer.add_scored(
   claim outcome.is_one_to_one(result.matches) and result.matches.size == matching.size
   claim result.matches.size + result.misses.size == references.size
   claim result.matches.size + result.phantoms.size == reports.size
+  claim @scores().duplicates
+    == (old self).scores().duplicates + duplicates_in(old options, matching)
   claim @has_pairings_after(old self, result.matches)
   claim @counts_changes(old self, result.matches)
   claim @remembers(old self, result)
@@ -239,6 +263,23 @@ fn Scorer.add_scored(
 
 spec fn is_exactly_one(a: Bool, b: Bool, c: Bool) -> Bool {
   if a { not b and not c } else { b != c }
+}
+
+spec fn Scorer.duplicates_beside<ReferenceId, ReportId, Reference, Report>(
+  self,
+  references: [(ReferenceId, Reference)],
+  ignored: [ReferenceId],
+  phantoms: [ReportId],
+  reports: [(ReportId, Report)],
+  distances: [List<F64>],
+) -> Int {
+  range_list(0, reports.size).count(column => {
+    reports.get(column) is some(report)
+      and phantoms.has(report.0)
+      and any row, reference in references {
+        not ignored.has(reference.0) and @is_near(distances, row, column)
+      }
+  })
 }
 
 // Whether the pairings are these matches, and those from `before` that share no track with them.

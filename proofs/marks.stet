@@ -64,3 +64,160 @@ proof fn whole_is_described<ReferenceId: Key + Copy + Owned, ReportId: Key + Cop
 
   claim describes_whole(described, references, reports, options, marked, assigned)
 }
+
+proof fn matches_are_measured<ReferenceId: Key + Copy + Owned, ReportId: Key + Copy + Owned, Reference, Report>(
+  described: FrameResult<ReferenceId, ReportId>,
+  references: [(ReferenceId, Reference)],
+  reports: [(ReportId, Report)],
+  distances: [List<F64>],
+  limit: F64,
+  whole: Frame,
+  marked: Marks,
+  assigned: Matching,
+) {
+  require whole.references.size == references.size, whole.reports.size == reports.size
+  require is_measured(whole, distances, limit)
+  require describes_whole(described, references, reports, whole.options, marked, assigned)
+
+  claim every found in described.matches {
+    input.is_within(found.distance, limit) and any row, reference in references {
+      any column, report in reports {
+        found.reference == reference.0
+          and found.report == report.0
+          and identical(found.distance, distances[row][column])
+      }
+    }
+  }
+}
+
+spec fn are_peeked<Id: Key + Copy + Owned, Value>(
+  objects: [(Id, Value)],
+  tracks: [Size],
+  known: Set<Id>,
+) -> Bool {
+  tracks.size == objects.size and every index, object in objects {
+    tracks[index] == (known.position(object.0) else (known.size + index))
+  }
+}
+
+proof fn peeking_finds_pairings<ReferenceId: Key + Copy + Owned, ReportId: Key + Copy + Owned, Reference, Report>(
+  scorer: Scorer<ReferenceId, ReportId>,
+  references: [(ReferenceId, Reference)],
+  reports: [(ReportId, Report)],
+  whole: Frame,
+) {
+  require input.has_distinct_ids(references), input.has_distinct_ids(reports)
+  require are_peeked(references, whole.references, scorer.reference_ids)
+  require are_peeked(reports, whole.reports, scorer.report_ids)
+
+  claim whole.is_valid()
+  claim every row, reference in references {
+    every column, report in reports {
+      scorer.sequence.pairings.has_pair(whole.references[row], whole.reports[column])
+        == scorer.is_paired(reference.0, report.0)
+    }
+  }
+}
+
+// Counting among some of the indexes gives the same number, if none of the others would count.
+proof fn left_out_adds_nothing(
+  indexes: [Size],
+  among_left: fn(Int) -> Bool,
+  size: Int,
+  among_all: fn(Int) -> Bool,
+) {
+  require size >= 0, is_rising(indexes)
+  require every at, index in indexes { index < size and among_left(at) == among_all(index) }
+  require every index in 0..size {
+    not among_all(index) or any kept in indexes { kept == index }
+  }
+
+  claim range_list(0, indexes.size).count(among_left) == range_list(0, size).count(among_all)
+
+  if size > 0 {
+    if indexes.size > 0 and indexes[indexes.size - 1] == size - 1 {
+      left_out_adds_nothing(indexes[..indexes.size - 1], among_left, size - 1, among_all)
+    } else {
+      left_out_adds_nothing(indexes, among_left, size - 1, among_all)
+    }
+  }
+}
+
+proof fn partners_are_counted(partners: [Size?], size: Int) {
+  require 0 <= size <= partners.size
+
+  claim partners[..size].count(partner => partner is not none)
+    == range_list(0, size).count(index => partners.get(index) is some(some(_)))
+}
+
+proof fn pairs_are_matches_or_excuses(
+  marked: Marks,
+  assigned: Matching,
+  options: [List<Option>],
+  scored: Scored,
+) {
+  spec size = assigned.row_of.size
+
+  require marked.fits(assigned), marked.leaves(scored, options, assigned)
+
+  claim assigned.size == scored.matching.size + marked.taken_among(assigned, size)
+
+  partners_are_counted(assigned.row_of, size)
+  partners_are_counted(scored.matching.row_of, scored.columns.size)
+  left_out_adds_nothing(
+    scored.columns,
+    at => scored.matching.row_of.get(at) is some(some(_)),
+    size,
+    column => not marked.excuses(assigned, column) and assigned.row_of.get(column) is some(some(_)),
+  )
+}
+
+// How many columns have no match, though some row is within the limit.
+spec fn duplicates_in(options: [List<Option>], matching: Matching) -> Int {
+  range_list(0, matching.row_of.size)
+    .count(column => matching.row_of.get(column) is some(none) and is_near_any(options, column))
+}
+
+proof fn scored_duplicates_are_counted<ReferenceId: Key + Copy + Owned, ReportId: Key + Copy + Owned, Reference, Report>(
+  scorer: Scorer<ReferenceId, ReportId>,
+  references: [(ReferenceId, Reference)],
+  ignored: [ReferenceId],
+  phantoms: [ReportId],
+  reports: [(ReportId, Report)],
+  distances: [List<F64>],
+  whole: Frame,
+  marked: Marks,
+  assigned: Matching,
+  scored: Scored,
+) {
+  require marked.fits(assigned), assigned.has_shape(references.size, reports.size)
+  require whole.references.size == references.size, whole.reports.size == reports.size
+  require is_measured(whole, distances, scorer.limit),
+    marked.leaves(scored, whole.options, assigned)
+  require every row, reference in references { marked.is_ignored[row] == ignored.has(reference.0) }
+  require every column, report in reports {
+    phantoms.has(report.0) == (assigned.row_of[column] is none and not marked.is_optional[column])
+  }
+
+  claim scorer.duplicates_beside(references, ignored, phantoms, reports, distances)
+    == duplicates_in(scored.options, scored.matching)
+
+  prove every at, column in scored.columns {
+    is_near_any(scored.options, at) == any row, reference in references {
+      not ignored.has(reference.0) and scorer.is_near(distances, row, column)
+    }
+  }
+
+  left_out_adds_nothing(
+    scored.columns,
+    at => scored.matching.row_of.get(at) is some(none) and is_near_any(scored.options, at),
+    reports.size,
+    column => {
+      reports.get(column) is some(report)
+        and phantoms.has(report.0)
+        and any row, reference in references {
+          not ignored.has(reference.0) and scorer.is_near(distances, row, column)
+        }
+    },
+  )
+}

@@ -124,6 +124,12 @@ pub spec fn Marks.excuses_among(self, assigned: Matching, columns: Int) -> Int {
   range_list(0, columns).count(column => @excuses(assigned, column))
 }
 
+// How many of the first columns went to an ignored row.
+pub spec fn Marks.taken_among(self, assigned: Matching, columns: Int) -> Int {
+  range_list(0, columns)
+    .count(column => @excuses(assigned, column) and assigned.row_of.get(column) is some(some(_)))
+}
+
 // Whether `scored` is the frame without its ignored rows and excused columns.
 pub spec fn Marks.leaves(
   self,

@@ -141,12 +141,17 @@ pub fn describe_excuses<ReferenceId: Key + Copy + Owned, ReportId: Key + Copy + 
 
   claim if is_valid { result.size == marks.excuses_among(assigned, reports.size) }
   claim if is_valid {
+    count_taken(result) == marks.taken_among(assigned, reports.size)
+  }
+
+  claim if is_valid {
     lists_excuses(result, reports.size, references, reports, marks, assigned)
   }
 
   var excused = List<Excuse<ReferenceId, ReportId>>()
   for column, partner in assigned.row_of {
     invariant if is_valid { excused.size == marks.excuses_among(assigned, column) }
+    invariant if is_valid { count_taken(excused) == marks.taken_among(assigned, column) }
     invariant if is_valid {
       lists_excuses(excused, column, references, reports, marks, assigned)
     }
@@ -241,15 +246,24 @@ pub spec fn has_excuse<ReferenceId: Equal, ReportId: Equal>(
   any excuse in excused { excuse.report == report }
 }
 
-// Whether the reference has a match or excused a report, or the report has a reference.
-pub spec fn MarkedFrameResult.has_assigned_either<ReferenceId: Equal, ReportId: Equal>(
-  self,
+// Whether the reference has a match or excused a report, or the report went to some reference.
+pub spec fn has_assigned_either<ReferenceId: Equal, ReportId: Equal>(
+  frame: MarkedFrameResult<ReferenceId, ReportId>,
   reference: ReferenceId,
   report: ReportId,
 ) -> Bool {
-  has_reference(@matches, reference) or has_report(@matches, report) or any excuse in @excused {
-    excuse.reference is some(id) and (id == reference or excuse.report == report)
-  }
+  has_reference(frame.matches, reference)
+    or has_report(frame.matches, report)
+    or any excuse in frame.excused {
+      excuse.reference is some(id) and (id == reference or excuse.report == report)
+    }
+}
+
+// How many of the excused reports went to a reference.
+pub spec fn count_taken<ReferenceId: Equal, ReportId: Equal>(
+  excused: [Excuse<ReferenceId, ReportId>],
+) -> Int {
+  excused.count(excuse => excuse.reference is not none)
 }
 
 pub spec fn has_match<ReferenceId: Equal, ReportId: Equal>(
