@@ -5,7 +5,7 @@
 
 pub module
 
-part marked, proofs/ids, proofs/marks
+part marked, proofs/ids, proofs/marks, proofs/steps
 
 import ./scoring/assignment { Option, offers }
 import ./scoring/frame { Frame, is_near_any, number_tracks, peek_at_tracks, with_new_ids }

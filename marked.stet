@@ -113,7 +113,7 @@ pub fn Scorer.add_marked_frame<ReferenceId, ReportId, Reference, Report, E>(
     every reference in references {
       every report in reports {
         if input.is_within(distance(reference.1, report.1), @limit) {
-          outcome.has_assigned_either(result, reference.0, report.0)
+          outcome.has_assigned_either(result.matches, result.excused, reference.0, report.0)
         }
       }
     }
@@ -126,9 +126,7 @@ pub fn Scorer.add_marked_frame<ReferenceId, ReportId, Reference, Report, E>(
         if (old self).is_paired(reference.0, report.0)
             and input.is_within(distance(reference.1, report.1), @limit) {
           if ignored.has(reference.0) {
-            any excuse in result.excused {
-              excuse.report == report.0 and excuse.reference is some(id) and id == reference.0
-            }
+            outcome.has_excuse_by(result.excused, reference.0, report.0)
           } else {
             outcome.has_match(result.matches, reference.0, report.0)
           }
@@ -168,6 +166,12 @@ pub fn Scorer.add_marked_frame<ReferenceId, ReportId, Reference, Report, E>(
         + @duplicates_beside(references, ignored, result.phantoms, reports, distances)
   }
 
+  // The ids only serve to number the tracks and find the marks. The proof about renaming rests on
+  // this.
+  claim if succeeds {
+    @is_next_marked(old self, references, reports, distances, ignored, optional)
+  }
+
   if input.find_repeat(references) is some(index) { fail FrameError.repeated_reference(index) }
   if input.find_repeat(reports) is some(index) { fail FrameError.repeated_report(index) }
   options = input.measure(references, reports, @limit, distance)
@@ -189,7 +193,20 @@ pub fn Scorer.add_marked_frame<ReferenceId, ReportId, Reference, Report, E>(
 
   spec left = scored
   described = @add_scored(scored_references, scored_reports, scored.options, scored.matching)
+  spec recorded = self
   @sequence.count_left_out(references.size - scored.rows.size, excused.size)
+  spec step = Step {
+    whole,
+    marked,
+    assigned,
+    scored: left,
+    scored_references,
+    scored_reports,
+    recorded,
+  }
+
+  prove step.cuts_down(old self, references, reports, distances, ignored, optional)
+  prove step.leads_to(self, old self, references.size, reports.size)
   proof whole_is_described(
     described, references, reports, whole.options, marked, assigned, left, scored_references,
     scored_reports,
@@ -204,6 +221,17 @@ pub fn Scorer.add_marked_frame<ReferenceId, ReportId, Reference, Report, E>(
   proof no_rival_has_more(old self, references, reports, distances, whole, assigned)
   proof matches_are_measured(
     described, references, reports, distances, @limit, whole, marked, assigned,
+  )
+  proof near_objects_are_assigned(
+    old self,
+    described,
+    excused,
+    references,
+    reports,
+    distances,
+    whole,
+    marked,
+    assigned,
   )
   proof pairs_are_matches_or_excuses(marked, assigned, whole.options, left)
   proof scored_duplicates_are_counted(
@@ -245,6 +273,7 @@ fn Scorer.add_scored(
   claim @has_pairings_after(old self, result.matches)
   claim @counts_changes(old self, result.matches)
   claim @remembers(old self, result)
+  claim @is_next_with(old self, references, reports, old options, matching)
 
   numbered = Frame {
     references: number_tracks(edit @reference_ids, references),

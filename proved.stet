@@ -1,6 +1,6 @@
 // This file is only here for its proofs. Generic code is proved for the types and functions that
 // it's called with, and this makes those calls.
-import ./idtrack { Event, FrameResult, MarkedFrameResult, Scorer, Scores, TrackPairing }
+import ./idtrack { Event, FrameResult, MarkedFrameResult, Scorer, Scores, Step, TrackPairing }
 import ./scoring/frame { Frame, are_distinct, with_new_ids }
 import ./scoring/input { has_distinct_ids }
 
@@ -8,7 +8,14 @@ import ./scoring/input { has_distinct_ids }
 // this stands for every distance function that gives one answer for a pair.
 fn look_up(distances: List<F64>, index: Size) -> F64 { distances.get(index) else F64.nan() }
 
-pub data AnyFrame { references: List<(Text, List<F64>)>, reports: List<(Size, Size)> }
+pub data AnyMarks { ignored: List<Text>, optional: List<Size> }
+
+// A frame that has no `marks` goes to `add_frame`.
+pub data AnyFrame {
+  references: List<(Text, List<F64>)>,
+  reports: List<(Size, Size)>,
+  marks: AnyMarks?,
+}
 
 spec fn AnyFrame.is_valid(self) -> Bool {
   has_distinct_ids(@references)
@@ -23,10 +30,9 @@ pub fn add_any_frame(edit scorer: Scorer<Text, Size>, frame: AnyFrame) -> FrameR
 pub fn add_any_marked_frame(
   edit scorer: Scorer<Text, Size>,
   frame: AnyFrame,
-  ignored: [Text],
-  optional: [Size],
+  marks: AnyMarks,
 ) -> MarkedFrameResult<Text, Size> {
-  scorer.add_marked_frame(frame.references, frame.reports, look_up, ignored, optional)
+  scorer.add_marked_frame(frame.references, frame.reports, look_up, marks.ignored, marks.optional)
 }
 
 pub fn pair_any_tracks(scorer: Scorer<Text, Size>) -> TrackPairing<Text, Size> {
@@ -63,7 +69,11 @@ pub fn score_with_both_names(limit: F64, frames: [AnyFrame], names: [Size]) -> (
     // The two scorers never differ in anything but the names.
     invariant is_renamed(renamed, plain, names)
 
-    add_to_both(edit plain, edit renamed, frame, names)
+    if frame.marks is some(marks) {
+      add_marked_to_both(edit plain, edit renamed, frame, marks, names)
+    } else {
+      add_to_both(edit plain, edit renamed, frame, names)
+    }
   }
 
   (summarize(plain), summarize(renamed))
@@ -144,6 +154,171 @@ proof fn both_take_one_step(
   }
 }
 
+fn add_marked_to_both(
+  edit plain: Scorer<Text, Size>,
+  edit renamed: Scorer<Text, Size>,
+  frame: AnyFrame,
+  marks: AnyMarks,
+  names: [Size],
+) {
+  proved require is_renamed(renamed, plain, names), are_distinct(names)
+
+  claim succeeds == frame.is_valid()
+  claim if succeeds { is_renamed(renamed, plain, names) }
+
+  reports = frame.reports.map(((id, value)) => (names[id], value))
+  optional = marks.optional.map(id => names[id])
+
+  spec distances =
+    frame.references.map(reference => frame.reports.map(report => look_up(reference.1, report.1)))
+  spec renamed_distances =
+    frame.references.map(reference => reports.map(report => look_up(reference.1, report.1)))
+
+  prove identical(distances, renamed_distances)
+  prove every index, report in frame.reports {
+    marks.optional.has(report.0) == optional.has(reports[index].0)
+  }
+
+  plain.add_marked_frame(frame.references, frame.reports, look_up, marks.ignored, marks.optional)
+  renamed.add_marked_frame(frame.references, reports, look_up, marks.ignored, optional)
+  prove every one: Step<Text, Size> {
+    every other: Step<Text, Size> {
+      if one.cuts_down(
+        old plain,
+        frame.references,
+        frame.reports,
+        distances,
+        marks.ignored,
+        marks.optional,
+      )
+          and one.leads_to(plain, old plain, frame.references.size, reports.size)
+          and other.cuts_down(
+            old renamed,
+            frame.references,
+            reports,
+            distances,
+            marks.ignored,
+            optional,
+          )
+          and other.leads_to(renamed, old renamed, frame.references.size, reports.size) {
+        is_renamed(renamed, plain, names)
+      }
+    }
+  } by {
+    both_score_the_same_objects(
+      old plain,
+      one,
+      old renamed,
+      other,
+      frame,
+      marks,
+      reports,
+      optional,
+      distances,
+      names,
+    )
+    both_record_the_same(old plain, one, old renamed, other, names)
+  }
+}
+
+// Both scorers find the same pairings and the same marks, and so leave out the same objects.
+proof fn both_score_the_same_objects(
+  plain: Scorer<Text, Size>,
+  one: Step<Text, Size>,
+  renamed: Scorer<Text, Size>,
+  other: Step<Text, Size>,
+  frame: AnyFrame,
+  marks: AnyMarks,
+  reports: [(Size, Size)],
+  optional: [Size],
+  distances: [List<F64>],
+  names: [Size],
+) {
+  require is_renamed(renamed, plain, names), are_distinct(names)
+  require are_renamed_objects(reports, frame.reports, names)
+  require every index, report in frame.reports {
+    marks.optional.has(report.0) == optional.has(reports[index].0)
+  }
+
+  require one.cuts_down(
+    plain, frame.references, frame.reports, distances, marks.ignored, marks.optional,
+  )
+  require other.cuts_down(renamed, frame.references, reports, distances, marks.ignored, optional)
+
+  claim identical(one.scored, other.scored)
+  claim identical(one.scored_references, other.scored_references)
+  claim are_renamed_objects(other.scored_reports, one.scored_reports, names)
+
+  prove every reference in frame.references {
+    plain.reference_ids.position(reference.0) == renamed.reference_ids.position(reference.0)
+  }
+
+  prove every index, report in frame.reports {
+    plain.report_ids.position(report.0) == renamed.report_ids.position(reports[index].0)
+  }
+
+  prove identical(one.whole.references, other.whole.references)
+  prove identical(one.whole.reports, other.whole.reports)
+  prove identical(one.whole.options, other.whole.options)
+  prove identical(one.whole, other.whole)
+  prove identical(one.marked.is_ignored, other.marked.is_ignored)
+  prove identical(one.marked.is_optional, other.marked.is_optional)
+  prove identical(one.marked, other.marked)
+  prove identical(one.assigned, other.assigned)
+}
+
+proof fn both_record_the_same(
+  plain: Scorer<Text, Size>,
+  one: Step<Text, Size>,
+  renamed: Scorer<Text, Size>,
+  other: Step<Text, Size>,
+  names: [Size],
+) {
+  spec references = one.scored_references
+  spec options = one.scored.options
+  spec matching = one.scored.matching
+
+  require is_renamed(renamed, plain, names), are_distinct(names)
+  require are_renamed_objects(other.scored_reports, one.scored_reports, names)
+  require one.recorded.is_next_with(plain, references, one.scored_reports, options, matching)
+  require other.recorded.is_next_with(renamed, references, other.scored_reports, options, matching)
+
+  claim identical(one.recorded.sequence, other.recorded.sequence)
+  claim one.recorded.reference_ids.keys() == other.recorded.reference_ids.keys()
+  claim are_renamed(other.recorded.report_ids.keys(), one.recorded.report_ids.keys(), names)
+
+  new_ids_are_renamed(
+    plain.report_ids.keys(),
+    renamed.report_ids.keys(),
+    one.scored_reports,
+    other.scored_reports,
+    names,
+  )
+  prove every first: Frame {
+    every second: Frame {
+      if one.recorded.records(first, plain, references, one.scored_reports, options, matching)
+          and other.recorded.records(
+            second, renamed, references, other.scored_reports, options, matching,
+          ) {
+        identical(one.recorded.sequence, other.recorded.sequence)
+      }
+    }
+  } by {
+    prove every row, reference in references {
+      other.recorded.reference_ids.keys()[first.references[row]] == reference.0
+    }
+
+    prove every row in 0..references.size { first.references[row] == second.references[row] }
+    prove identical(first.references, second.references)
+    prove every index in 0..one.scored_reports.size {
+      first.reports[index] == second.reports[index]
+    }
+
+    prove identical(first.reports, second.reports)
+    prove identical(first, second)
+  }
+}
+
 proof fn new_ids_are_renamed(
   known: [Size],
   renamed_known: [Size],
@@ -177,6 +352,15 @@ spec fn is_renamed(renamed: Scorer<Text, Size>, plain: Scorer<Text, Size>, names
 spec fn are_renamed(renamed: [Size], ids: [Size], names: [Size]) -> Bool {
   renamed.size == ids.size
     and every index, id in ids { id < names.size and names[id] == renamed[index] }
+}
+
+spec fn are_renamed_objects(
+  renamed: [(Size, Size)],
+  objects: [(Size, Size)],
+  names: [Size],
+) -> Bool {
+  renamed.size == objects.size
+    and every index, object in objects { names.get(object.0) == renamed[index].0 }
 }
 
 spec fn is_renamed_timeline(

@@ -6,8 +6,9 @@ spec fn are_picked<Id: Key + Copy + Owned, Value>(
   objects: [(Id, Value)],
   indexes: [Size],
 ) -> Bool {
-  picked.size == indexes.size
-    and every at, index in indexes { index < objects.size and picked[at].0 == objects[index].0 }
+  picked.size == indexes.size and every at, index in indexes {
+    index < objects.size and picked[at].0 == objects[index].0 and picked[at].1 == index
+  }
 }
 
 // Whether `described` has the matches, misses and phantoms of a whole frame's assignment.
@@ -85,6 +86,66 @@ proof fn matches_are_measured<ReferenceId: Key + Copy + Owned, ReportId: Key + C
         found.reference == reference.0
           and found.report == report.0
           and identical(found.distance, distances[row][column])
+      }
+    }
+  }
+}
+
+proof fn near_objects_are_assigned<ReferenceId: Key + Copy + Owned, ReportId: Key + Copy + Owned, Reference, Report>(
+  before: Scorer<ReferenceId, ReportId>,
+  described: FrameResult<ReferenceId, ReportId>,
+  excused: List<Excuse<ReferenceId, ReportId>>,
+  references: [(ReferenceId, Reference)],
+  reports: [(ReportId, Report)],
+  distances: [List<F64>],
+  whole: Frame,
+  marked: Marks,
+  assigned: Matching,
+) {
+  require whole.references.size == references.size, whole.reports.size == reports.size
+  require is_measured(whole, distances, before.limit)
+  require describes_whole(described, references, reports, whole.options, marked, assigned)
+  require outcome.lists_excuses(excused, reports.size, references, reports, marked, assigned)
+  require assignment.is_allowed(assigned, whole.options),
+    assignment.is_maximal(assigned, whole.options)
+  require whole.keeps(before.sequence.pairings, assigned)
+  require every row, reference in references {
+    every column, report in reports {
+      before.sequence.pairings.has_pair(whole.references[row], whole.reports[column])
+        == before.is_paired(reference.0, report.0)
+    }
+  }
+
+  claim every excuse in excused {
+    if excuse.reference is some(id) {
+      any row, reference in references {
+        any column, report in reports {
+          marked.is_ignored[row]
+            and id == reference.0
+            and excuse.report == report.0
+            and input.is_within(distances[row][column], before.limit)
+        }
+      }
+    }
+  }
+
+  claim every row, reference in references {
+    every column, report in reports {
+      if input.is_within(distances[row][column], before.limit) {
+        outcome.has_assigned_either(described.matches, excused, reference.0, report.0)
+      }
+    }
+  }
+
+  claim every row, reference in references {
+    every column, report in reports {
+      if before.is_paired(reference.0, report.0)
+          and input.is_within(distances[row][column], before.limit) {
+        if marked.is_ignored[row] {
+          outcome.has_excuse_by(excused, reference.0, report.0)
+        } else {
+          outcome.has_match(described.matches, reference.0, report.0)
+        }
       }
     }
   }

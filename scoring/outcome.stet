@@ -246,17 +246,26 @@ pub spec fn has_excuse<ReferenceId: Equal, ReportId: Equal>(
   any excuse in excused { excuse.report == report }
 }
 
-// Whether the reference has a match or excused a report, or the report went to some reference.
-pub spec fn has_assigned_either<ReferenceId: Equal, ReportId: Equal>(
-  frame: MarkedFrameResult<ReferenceId, ReportId>,
+pub spec fn has_excuse_by<ReferenceId: Equal, ReportId: Equal>(
+  excused: [Excuse<ReferenceId, ReportId>],
   reference: ReferenceId,
   report: ReportId,
 ) -> Bool {
-  has_reference(frame.matches, reference)
-    or has_report(frame.matches, report)
-    or any excuse in frame.excused {
-      excuse.reference is some(id) and (id == reference or excuse.report == report)
-    }
+  any excuse in excused {
+    excuse.report == report and excuse.reference is some(id) and id == reference
+  }
+}
+
+// Whether the reference has a match or excused a report, or the report went to some reference.
+pub spec fn has_assigned_either<ReferenceId: Equal, ReportId: Equal>(
+  matches: [Match<ReferenceId, ReportId>],
+  excused: [Excuse<ReferenceId, ReportId>],
+  reference: ReferenceId,
+  report: ReportId,
+) -> Bool {
+  has_reference(matches, reference) or has_report(matches, report) or any excuse in excused {
+    excuse.reference is some(id) and (id == reference or excuse.report == report)
+  }
 }
 
 // How many of the excused reports went to a reference.

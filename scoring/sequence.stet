@@ -117,3 +117,23 @@ pub fn Sequence.with_frame(
   _ = next.add(frame, reference_tracks, report_tracks)
   next
 }
+
+// The same for `add_matched`.
+pub fn Sequence.with_matched(
+  self,
+  frame: Frame,
+  matching: Matching,
+  reference_tracks: Size,
+  report_tracks: Size,
+) -> Sequence {
+  var next = copy self
+  next.add_matched(frame, matching, reference_tracks, report_tracks)
+  next
+}
+
+// The same for `count_left_out`.
+pub fn Sequence.with_left_out(self, ignored: Size, excused: Size) -> Sequence {
+  var next = copy self
+  next.count_left_out(ignored, excused)
+  next
+}
