@@ -44,6 +44,11 @@ pub fn Sequence.add(
   claim @history.scores.duplicates
     == old @history.scores.duplicates + frame.duplicates(result, frame.reports.size)
 
+  // A user's own claim about the totals can need these, though no proof here does.
+  claim @history.scores.matches == old @history.scores.matches + result.size
+  claim @history.scores.references == old @history.scores.references + frame.references.size
+  claim @history.scores.reports == old @history.scores.reports + frame.reports.size
+
   matching = frame.match_objects(@pairings)
   @add_matched(frame, matching, reference_tracks, report_tracks)
   matching
@@ -72,6 +77,10 @@ pub fn Sequence.add_matched(
 
   claim @history.scores.duplicates
     == old @history.scores.duplicates + frame.duplicates(matching, frame.reports.size)
+
+  claim @history.scores.matches == old @history.scores.matches + matching.size
+  claim @history.scores.references == old @history.scores.references + frame.references.size
+  claim @history.scores.reports == old @history.scores.reports + frame.reports.size
 
   @pairings.grow_to(reference_tracks, report_tracks)
   @history.grow_to(reference_tracks)
