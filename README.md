@@ -37,6 +37,7 @@ demo/main.stet is a longer example, with points in a plane.
 |-|-|
 | `Scorer<ReferenceId, ReportId>.new(limit)` | Starts a sequence. An id can be of any type that can be a Map's key, can be copied and borrows nothing, so use Text and not Str. It fails if the limit is negative or NaN. |
 | `add_frame(references, reports, distance)` | Scores the next frame, and returns its `matches`, `misses` and `phantoms`. Each object is `(id, value)`, and the values can be of any types. |
+| `add_marked_frame(references, reports, distance, ignored, optional)` | The same, with the ids of the references to ignore and of the optional reports (see Marks). Either list can be left out. It also returns the `excused` reports. |
 | `scores()` | The counts so far, with `accuracy()` (MOTA), `mean_distance()` (MOTP), `precision()` and `recall()`. |
 | `timeline()` | The events so far, in order. Each has a `first_frame`, a `last_frame` and a `kind`. |
 | `pair_tracks()` | The one-to-one `pairs` of whole tracks that are within the limit in the most frames, with `f1()` (IDF1), `precision()` and `recall()`. |
@@ -44,7 +45,52 @@ demo/main.stet is a longer example, with points in a plane.
 
 Frames are numbered from 0 as they're added, so add the empty ones too. A ratio is none if it would divide by 0.
 
-`add_frame` fails, and counts nothing, if an id is listed twice on one side, if a distance is negative or NaN, or if your distance function fails. If rounding can take your distance just below 0, as with `1 - IoU`, return `max(distance, 0.0)`. Return infinity for two objects that must never match.
+A frame is refused, and nothing is counted, if an id is listed twice on one side, if a distance is negative or NaN, or if your distance function fails, whether the objects are marked or not. The error has their indexes in your lists. If rounding can take your distance just below 0, as with `1 - IoU`, return `max(distance, 0.0)`. Return infinity for two objects that must never match.
+
+## Marks
+Mark a reference as *ignored* if a tracker needn't follow it, such as an animal that's hidden or a mannequin. Mark a report as *optional* if it's where nobody drew references, such as in a crowd. List them with the other objects, and pass their ids:
+
+```stet
+import lab/idtrack { Scorer }
+
+fn apart(a: F64, b: F64) -> F64 { (a - b).abs() }
+
+fn main() {
+  var scorer = Scorer<Text, Int>.new(limit: 1.0)
+
+  // Bo is behind a tree, and report 3 is in a crowd.
+  frame = scorer.add_marked_frame(
+    [("ann", 0.0), ("bo", 5.0)],
+    [(1, 0.2), (2, 5.1), (3, 20.0)],
+    apart,
+    ignored: ["bo"],
+    optional: [3],
+  )
+
+  for excuse in frame.excused {
+    if excuse.reference is some(reference) {
+      Console.print("{excuse.report} is excused by {reference}")
+    } else {
+      Console.print("{excuse.report} is excused as optional")
+    }
+  }
+
+  scores = scorer.scores()
+  Console.print("references {scores.references}, reports {scores.reports}, phantoms {scores.phantoms}")
+  Console.print("ignored {scores.ignored}, excused {scores.excused}")
+}
+```
+```text
+2 is excused by bo
+3 is excused as optional
+references 1, reports 1, phantoms 0
+ignored 1, excused 2
+```
+
+- **A mark is for one frame.** You can mix the two calls in a sequence. A mark for an id that isn't in the frame does nothing.
+- **Marked objects are assigned as equals.** An ignored reference keeps its pairing, and can win a report from an ordinary one, which is then missed.
+- **A report is *excused*** if it's assigned to an ignored reference, or if it's optional and is assigned to nothing. So an ignored reference excuses one report at most, and an optional report that's assigned to an ordinary reference is a match. `excused` is in the order of your reports.
+- **The rest is scored as if the ignored references and the excused reports hadn't been listed.** Only the scores' `ignored` and `excused` count them, once for each frame. An excuse makes no pairing, ends none, adds no distance and has no event. So if a tracker changes an object's id while it's ignored, the switch or the swap is charged when it next matches.
 
 ## Releasing your program
 Your program can be proved and released with any of those ids and values and any distance function, including one that indexes a table, can fail or has effects. It needs no proof or setting of its own, and if it has no claims, it proves none of the package's.

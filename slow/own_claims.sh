@@ -63,6 +63,50 @@ fn score(references: [(Text, F64)], reports: [(Text, F64)]) -> Scores {
 fn main() { Console.print("matches {score([("ann", 0.0)], [("1", 0.25)]).matches}") }
 END
 
+# The claim rests on what becomes of marked objects. The ids are records, and the distance could panic.
+expect_release relies_on_the_marks 'excused 1' <<'END'
+import lab/idtrack { MarkedFrameResult, Scorer }
+
+data Tag { camera: Int, number: Int }
+
+fn score(references: [(Text, List<F64>)], reports: [(Tag, Int)]) -> MarkedFrameResult<Text, Tag> {
+  claim if succeeds {
+    result.matches.size + result.phantoms.size + result.excused.size == reports.size
+  }
+
+  var scorer = Scorer<Text, Tag>.new(limit: 1.0)
+  scorer.add_marked_frame(references, reports, (row, column) => row[column], ignored: ["ann"])
+}
+
+fn main() {
+  frame = score([("ann", [0.2]), ("bo", [4.0])], [(Tag { camera: 2, number: 1 }, 0)])
+  Console.print("excused {frame.excused.size}")
+}
+END
+
+# The claim has nothing to do with the scorer, which is given marks and a distance that can fail.
+expect_release unrelated_claim_with_marks 'excused 1' <<'END'
+import lab/idtrack { Scorer }
+
+data NegativePlace { place: F64 }
+
+fn apart(reference: F64, report: F64) -> F64 {
+  if report < 0.0 { fail NegativePlace { place: report } }
+  (reference - report).abs()
+}
+
+fn run() -> u8 {
+  claim if succeeds { result == 0 }
+
+  var scorer = Scorer<Int, Int>.new(limit: 1.0)
+  scorer.add_marked_frame([(7, 0.0)], [(1, 0.25), (2, 9.0)], apart, optional: [2])
+  Console.print("excused {scorer.scores().excused}")
+  0
+}
+
+fn main() -> u8 { run() }
+END
+
 # Every claim in the package can be proved from what was copied, without proofs/found/.
 quietly stet prove deps
 echo "the package's own claims: proved"

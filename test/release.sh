@@ -11,12 +11,13 @@ expect_plain_release() {
     || fail "$1 has to prove some of the package's claims. Has a pub function a \`proved require\`?"
 }
 
-# Prints the inside of the README's code block that has this language.
+# readme_block LANGUAGE N
+# Prints the inside of the README's Nth code block that has this language.
 readme_block() {
-  awk -v fence='```' -v language="$1" '
+  awk -v fence='```' -v language="$1" -v wanted="$2" '
     $0 == fence { inside = 0 }
     inside
-    $0 == fence language { inside = 1 }' "$package/README.md"
+    $0 == fence language { inside = ++seen == wanted }' "$package/README.md"
 }
 
 # Both kinds of id are whole numbers, and the values are points in a plane.
@@ -129,9 +130,47 @@ fn main() {
 }
 END
 
-# The README's example prints what the README shows.
-expect_plain_release readme "$(readme_block text)" <<END
-$(readme_block stet)
+# The README's examples print what the README shows.
+expect_plain_release readme "$(readme_block text 1)" <<END
+$(readme_block stet 1)
+END
+
+expect_plain_release readme_marks "$(readme_block text 2)" <<END
+$(readme_block stet 2)
+END
+
+# A program from before there were marks takes a frame's result apart.
+expect_plain_release whole_result '0 1 1' <<'END'
+import lab/idtrack { FrameResult, Scorer }
+
+fn main() {
+  var scorer = Scorer<Int, Int>.new(limit: 1.0)
+  frame = scorer.add_frame([(7, 0.0)], [(1, 5.0)], (a, b) => (a - b).abs())
+  FrameResult { matches, misses, phantoms } = frame
+  Console.print("{matches.size} {misses.size} {phantoms.size}")
+}
+END
+
+# The objects are marked, and the distance indexes a table, can fail and has effects.
+expect_plain_release marks_with_effects 'measuring
+measuring
+excused 2' <<'END'
+import lab/idtrack { Scorer }
+
+data NoRow {}
+
+fn look_up(row: List<F64>, column: Int) -> F64 {
+  if row.is_empty() { fail NoRow {} }
+  Console.print("measuring")
+  row[column]
+}
+
+fn main() {
+  var scorer = Scorer<Text, Int>.new(limit: 1.0)
+  references: List<(Text, List<F64>)> = [("ann", [0.2, 5.0])]
+  scorer.add_marked_frame(references, [(1, 0), (2, 1)], look_up, ignored: ["ann"], optional: [2])
+  Console.print("excused {scorer.scores().excused}")
+}
 END
 
 # The distance has effects, which no claim about it could cover.
@@ -171,9 +210,18 @@ fn is_tracked<A: Key + Copy + Owned, B: Key + Copy + Owned>(reference: A, report
     (a, b) => (a.place - b.place).abs(),
   )
 
+  marked = scorer.add_marked_frame(
+    [(reference, Sample { place: 0.0 })],
+    [(report, Reading { sensor: "left", place: 0.25 })],
+    (a, b) => (a.place - b.place).abs(),
+    ignored: [reference],
+    optional: [report],
+  )
+
   scores = scorer.scores()
   tracks = scorer.pair_tracks()
   frame.matches.size == 1
+    and marked.excused.any(excuse => excuse.reference is some(id) and id == reference)
     and scorer.is_paired(reference, report)
     and scorer.timeline().is_empty()
     and scores.mean_distance() == 0.5
