@@ -125,9 +125,10 @@ Your distance function is called for every reference with every report. After th
 | The same, but the reports are scattered over the next square along | 3 to 5 s |
 | The same, but reference i is (i + 1000 - j)² from report j | 10 to 18 s |
 
-The last is the slowest that we've found, and not a bound. If some distance within the limit is over a thousand times the total that was found, those objects are assigned again, so that its rounding can't hide the small ones. `pair_tracks()` uses the same solver, on the tracks that were ever within the limit of each other.
+The last is the slowest that we've found, and not a bound. If some distance within the limit is over a thousand times the total that was found, those objects are assigned again, so that its rounding can't hide the small ones. The same goes for a frame whose new excuses total over 32 times the distance of its new matches. Otherwise a marked object costs about what any other does. `pair_tracks()` uses the same solver, on the tracks that were ever within the limit of each other.
 
 ## What's proved
+Of a frame with no marks:
 - In a frame, matching is one to one, and no match is beyond the limit or at an infinite distance.
 - Matches plus misses equal the references, and matches plus phantoms equal the reports, in each frame and in the totals. A frame's `misses` and `phantoms` are exactly the objects that have no match, in the order that you gave them.
 - A frame has as many matches as it can without breaking a pairing. So no miss is within the limit of a phantom.
@@ -138,20 +139,29 @@ The last is the slowest that we've found, and not a bound. If some distance with
 - A frame is refused exactly when it has a repeated id or a negative or NaN distance, and then nothing changes.
 - No track is in two of the pairs of whole tracks.
 
+Of a frame with marks:
+- Each reference is exactly one of a match, a miss or ignored, and each report is exactly one of a match, a phantom or excused. The scores' counts of those, and of references and reports, grow to agree.
+- A report is only excused by an ignored reference within the limit, or by being optional. An ignored reference excuses one at most, and an optional report is never a phantom.
+- A pairing within the limit keeps its report, whoever is ignored. As many objects are assigned as can be without breaking one.
+- Only matches make or end pairings, and only matches and misses bear on switches and breaks. A phantom is a duplicate exactly when it's within the limit of a reference that isn't ignored.
+- What's said above of one-to-one matches, the limit, the timeline's counts, refusals and whole tracks holds too. So does renaming, for any mix of frames with and without marks, if the optional ids are renamed as well.
+
 The proofs are checked for text reference ids and whole-number reported ids, with any distance function that can't fail and always gives one answer for a pair (proved.stet). They cover calls that return: that no call panics or runs forever is only tested.
 
 Where they stop:
 - They count a frame's matches, and say nothing of which of the largest matchings is chosen.
-- The proof about renaming compares two runs. It doesn't say that either one's timeline or pairing of whole tracks is right, and it doesn't cover what `add_frame` returns.
+- The proof about renaming compares two runs. It doesn't say that either one's timeline or pairing of whole tracks is right, and it doesn't cover a frame's own result.
 - The solver relies on its sums never being NaN. That's checked at run time, and it would panic if one were. Distances up to the largest float are tested.
 
 ## What's only tested
 - That a frame's new matches have the least total distance, and that the pairing of whole tracks is the best. Both are compared with trying every possibility, and the solver also with the graph library's. Sums of distances are floats, so "least" is to within one part in 10^11 of the total, even where other distances are far larger.
 - What counts as a swap, and the rest of the timeline: each event's ids and frames, and their order. They're compared with a slow model on random sequences, both crowded ones and ones whose exchanges overlap.
+- That marked frames get the scores, the timeline and the pairing of whole tracks of the same frames without the ignored references and the excused reports, but for the two counts and ties. They're compared with the model, and with `add_frame` on those smaller frames, even where an excuse's distance is huge.
+- That marked objects are assigned at the least total distance, that ties among them go by order, and the order of a marked frame's result.
 - The frames that two tracks share, the count of frames, the total distance and the ratios, including a mean distance whose total is too large for a float.
 - That the order of a frame's lists changes no score, on sequences where each object has just one partner within the limit.
 - Which objects a refusal names.
-- That renaming the reports changes only the names in each frame's matches, and that renaming the references changes no score.
+- That renaming the reports changes only the names in each frame's matches and excuses, and that renaming the references changes no score.
 - That a failure of your distance function changes nothing.
-- That a program which adds the package can be proved and released. test/release.sh releases nine new programs from an empty cache, and checks that none has any of the package's claims to prove. slow/own_claims.sh releases three that have claims of their own. It takes a few minutes and isn't among the project's usual checks, so run it after changing a proof.
-- Large inputs, of up to a million frames or 2,000 objects in a frame (test/large.stet), and the two slow frames above (test/hard_frames.stet). Their answers are checked, and their times are only printed.
+- That a program which adds the package can be proved and released. test/release.sh releases twelve new programs from an empty cache, with and without marks, and checks that none has any of the package's claims to prove. slow/own_claims.sh releases five that have claims of their own. It takes a few minutes and isn't among the project's usual checks, so run it after changing a proof.
+- Large inputs, of up to a million frames or 2,000 objects in a frame, with and without marks (test/large.stet), and the two slow frames above (test/hard_frames.stet). Their answers are checked, and their times are only printed.
