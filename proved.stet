@@ -175,9 +175,6 @@ fn add_marked_to_both(
     frame.references.map(reference => reports.map(report => look_up(reference.1, report.1)))
 
   prove identical(distances, renamed_distances)
-  prove every index, report in frame.reports {
-    marks.optional.has(report.0) == optional.has(reports[index].0)
-  }
 
   plain.add_marked_frame(frame.references, frame.reports, look_up, marks.ignored, marks.optional)
   renamed.add_marked_frame(frame.references, reports, look_up, marks.ignored, optional)

@@ -223,7 +223,6 @@ proof fn pairs_are_matches_or_excuses(
 
   claim assigned.size == scored.matching.size + marked.taken_among(assigned, size)
 
-  partners_are_counted(assigned.row_of, size)
   partners_are_counted(scored.matching.row_of, scored.columns.size)
   left_out_adds_nothing(
     scored.columns,

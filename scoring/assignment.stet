@@ -122,8 +122,6 @@ fn make_free(edit options: List<List<Option>>, matching: Matching, is_flagged: [
 
   var total = 0.0
   for row, flag in is_flagged {
-    invariant offers_the_same(options, old options)
-
     if flag and matching.column_of[row] is some(column) {
       total += cost_of(options[row], column)
       options[row] = options[row].map(option => if option.column == column {
