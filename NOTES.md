@@ -1,7 +1,7 @@
 # Notes
 
 ## Open questions about the spec
-There are none.
+- **May the two new counts show in an old program that uses Scores whole?** They're fields, so one that prints Scores or writes it as JSON now shows `ignored` and `excused` as 0, and a pattern that names all twelve old fields needs a `..`. Old JSON still reads. The alternative is to return the two counts from a call of their own, and not in the scores.
 
 ## Rules that must always hold
 1. In a frame, no reference and no report is assigned twice, and no match or excuse by a reference is beyond the limit. So an ignored reference excuses one report at most.
