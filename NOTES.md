@@ -1,23 +1,28 @@
 # Notes
 
 ## Open questions about the spec
-- **May the two new counts show in an old program that uses Scores whole?** They're fields, so one that prints Scores or writes it as JSON now shows `ignored` and `excused` as 0, and a pattern that names all twelve old fields needs a `..`. Old JSON still reads. The alternative is to return the two counts from a call of their own, and not in the scores.
+- **Should a reference have a row if it has only ever been ignored?** The ticket asks for a row for every reference that's given, and doesn't mention marks. But a row has a grade, and the scores count the grades, so rule 12 rules that row out. For the same reason, a frame that ignores a reference isn't one of its frames. The alternative is a row that has no grade.
+- **Should a frame that ignores a reference set its place in the rows?** It doesn't, as it sets no other order. So after `(b@5) |` and then `a@0 b@5 |`, with b ignored in the first, the rows are a and then b. The alternative is b first, since it was given first.
 
 ## Rules that must always hold
 1. In a frame, no reference and no report is assigned twice, and no match or excuse by a reference is beyond the limit. So an ignored reference excuses one report at most.
 2. Nothing goes uncounted. Each reference that's given is exactly one of a match, a miss or ignored, and each report is exactly one of a match, a phantom or excused. In the scores, matches plus misses equal the references, and matches plus phantoms equal the reports.
 3. A pairing comes only from a match, and one that is still within the limit never loses its report to a closer newcomer, whichever of them is ignored. It outlasts a gap, however long, and stands until one of its two sides matches another.
 4. The rest of a frame's objects, marked or not, are assigned as equals: as many as possible, and then at the least total distance. One part in 10^11 is close enough. So no miss is within the limit of a phantom. Ties go by the order in which objects are given, and never by ids.
-5. Consistently renaming the reported ids changes only those names in a frame's result, the scores, the timeline and the pairing of whole tracks, so it never creates a switch. That's promised only with the objects in the same order.
+5. Consistently renaming the reported ids changes only those names in a frame's result, the scores, the rows, the timeline and the pairing of whole tracks, so it never creates a switch. That's promised only with the objects in the same order.
 6. Whole tracks are paired one to one, and no other pairing shares more frames.
-7. A frame that is refused leaves the scores as they were. One that lists an id twice on one side, or has a negative or NaN distance, is refused, whether the objects are marked or not. The refusal gives their indexes in the caller's lists.
+7. A frame that is refused leaves the scores and the rows as they were. One that lists an id twice on one side, or has a negative or NaN distance, is refused, whether the objects are marked or not. The refusal gives their indexes in the caller's lists.
 8. Switches and swaps are both counted. A switch is one reference changing its reported id. A swap is two references exchanging theirs, and is also two switches.
 9. A duplicate is a spare report within the limit of a matched reference.
 10. A program that uses the package as the README allows can be proved and released, with only what adding the package copies into it. So no `pub` function that it can reach has a `proved require`, which every user's release would have to prove. Write `claim if …` instead.
 11. A report is excused if it was assigned to an ignored reference, or if it's optional and was assigned to nothing. An excuse isn't a match: it makes no pairing, ends none, adds no distance and has no event.
-12. But for the counts of ignored references and excused reports, and how a tie goes, the scores, the timeline and the pairing of whole tracks are those of the same frames without those objects.
+12. But for the counts of ignored references and excused reports, and how a tie goes, the scores, the rows, the timeline and the pairing of whole tracks are those of the same frames without those objects.
+13. Each row has exactly one grade, and the scores' three counts of grades agree with the rows. A reference counts once, however many frames list it.
+14. The rows' matches, misses, switches and breaks add up to those in the scores.
 
 ## Other rules
+- The scores may gain counts, and a program that uses them whole sees those.
+- Reading the scores takes the same time however many tracks there are.
 - A reference that isn't listed in a frame isn't missed there, so its absence isn't a gap or a break.
 - A reference's first match is never a switch, even if its report used to follow another reference.
 - It's a swap when one reference gives up its report for another's, and the other's next match is the report that was given up, and the first is then paired with the one that it took, even if it left that report and came back. So a reference can be in more than one swap in a frame. Three that pass their reports around are three switches and no swap.
@@ -27,6 +32,6 @@
 - A swap names first the reference that appeared first. Swaps in one frame go in the order of the first listed reference that completes each.
 - A mark for an id that isn't listed in that frame does nothing, and nor does a second mark.
 - The matches have the least total distance by themselves too, to within the same one part in 10^11, however large the distances of the excuses are.
-- A reference first appears in the first frame that lists it and doesn't ignore it. That sets the order of a swap's names, and of the pairs of whole tracks.
+- A reference first appears in the first frame that lists it and doesn't ignore it. That sets the order of a swap's names, of the rows and of the pairs of whole tracks.
 - Tracks that were never within the limit of each other are left out of the pairing of whole tracks.
 - The limit may be infinite, and then any finite distance can match. If their total is too large for a float, `total_distance` is infinite, and `mean_distance()` is still right.
