@@ -8,6 +8,7 @@ pub module
 part marked, proofs/ids, proofs/marks, proofs/steps
 
 import ./scoring/assignment { Option, offers }
+import ./scoring/coverage
 import ./scoring/frame { Frame, is_near_any, number_tracks, peek_at_tracks, with_new_ids }
 import ./scoring/input
 import ./scoring/marks { Marks, Scored, flags, is_rising }
@@ -23,6 +24,8 @@ pub type FrameResult<ReferenceId, ReportId> = outcome.FrameResult<ReferenceId, R
 pub type Excuse<ReferenceId, ReportId> = outcome.Excuse<ReferenceId, ReportId>
 pub type MarkedFrameResult<ReferenceId, ReportId> = outcome.MarkedFrameResult<ReferenceId, ReportId>
 pub type Scores = scores.Scores
+pub type ReferenceRow<ReferenceId> = coverage.ReferenceRow<ReferenceId>
+pub type Grade = coverage.Grade
 pub type Event<ReferenceId, ReportId> = timeline.Event<ReferenceId, ReportId>
 pub type EventKind<ReferenceId, ReportId> = timeline.EventKind<ReferenceId, ReportId>
 pub type TrackPair<ReferenceId, ReportId> = whole_tracks.TrackPair<ReferenceId, ReportId>
@@ -225,6 +228,12 @@ pub fn Scorer.scores(self) -> Scores {
   claim result.matches + result.phantoms == result.reports
 
   @sequence.history.scores
+}
+
+// How well each reference has been followed so far, in the order that they first appeared. A frame
+// that ignores a reference has no part in its row.
+pub fn Scorer.rows(self) -> List<ReferenceRow<ReferenceId>> {
+  @sequence.history.rows(@reference_ids)
 }
 
 // Everything that has gone wrong so far, in order of its first frame.

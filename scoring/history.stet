@@ -1,5 +1,6 @@
 // Follows each track from one frame's matches to the next, and records what went wrong.
 import ./assignment { cost_of }
+import ./coverage { Grade, ReferenceRow, grade_of }
 import ./frame { Frame }
 import ./matching { Matching, paired_rows }
 import ./scores { Scores }
@@ -11,7 +12,13 @@ type ReferenceTrack {
   last_report: Size? = none,
   // Whether it has been missed since that match.
   is_lost: Bool = false,
-}
+  frames: Size = 0,
+  matches: Size = 0,
+  switches: Size = 0,
+  breaks: Size = 0,
+} where matches <= frames
+
+fn ReferenceTrack.grade(self) -> Grade? { grade_of(@matches, @frames) }
 
 pub type History {
   pub readonly scores: Scores = Scores {},
@@ -92,24 +99,49 @@ pub fn History.count_left_out(edit self, ignored: Size, excused: Size) {
   @scores.excused += excused
 }
 
+// A row for each reference track, named by the id at its position.
+pub fn History.rows<ReferenceId: Key + Copy + Owned>(
+  self,
+  ids: Set<ReferenceId>,
+) -> List<ReferenceRow<ReferenceId>> {
+  List.filled_by(@references.size, number => {
+    track = @references[number]
+    ReferenceRow {
+      reference: ids.key_at(number),
+      frames: track.frames,
+      matches: track.matches,
+      misses: track.frames - track.matches,
+      switches: track.switches,
+      breaks: track.breaks,
+      grade: track.grade() else panic("a track begins with a frame that lists it"),
+    }
+  })
+}
+
 fn History.record_match(edit self, reference: Size, report: Size) {
-  track = @references[reference]
+  edit track = @references[reference]
   if track.is_lost {
+    track.breaks += 1
     @scores.breaks += 1
     @timeline.add(@scores.frames, :rejoined(reference))
   }
 
   if track.last_report is some(former) and former != report {
+    track.switches += 1
     @scores.switches += 1
     @timeline.add(@scores.frames, :switch(reference, former, report))
   }
 
-  @references[reference] = ReferenceTrack { last_report: report }
+  track.last_report = report
+  track.is_lost = false
+  track.frames += 1
+  track.matches += 1
 }
 
 fn History.record_miss(edit self, reference: Size) {
   edit track = @references[reference]
   track.is_lost = track.last_report is not none
+  track.frames += 1
   @timeline.add_lasting(@scores.frames, :gap(reference))
 }
 

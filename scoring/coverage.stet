@@ -1,0 +1,38 @@
+// How well each reference was followed. Its coverage is its matches divided by the frames that
+// listed it, whichever reports it matched.
+
+pub type Grade =
+  // Its coverage is 4/5 or more.
+  | mostly_tracked
+  | partly_tracked
+  // Its coverage is below 1/5.
+  | mostly_lost
+
+Grade is Shown {
+  fn text(self) -> Text {
+    match self {
+      :mostly_tracked => "mostly tracked"
+      :partly_tracked => "partly tracked"
+      :mostly_lost => "mostly lost"
+    }
+  }
+}
+
+// One reference's share of the scores so far.
+pub data ReferenceRow<ReferenceId> {
+  reference: ReferenceId,
+  // The frames that listed it and didn't ignore it.
+  frames: Size,
+  matches: Size,
+  misses: Size,
+  switches: Size,
+  breaks: Size,
+  grade: Grade,
+}
+
+// There's no grade until a frame has listed the reference.
+pub fn grade_of(matches: Size, frames: Size) -> Grade? {
+  if frames == 0 { return none }
+  if 5 * matches >= 4 * frames { return :mostly_tracked }
+  if 5 * matches < frames { :mostly_lost } else { :partly_tracked }
+}
