@@ -20,6 +20,14 @@ type ReferenceTrack {
 
 fn ReferenceTrack.grade(self) -> Grade? { grade_of(@matches, @frames) }
 
+// Counts a frame that lists the reference, and keeps the scores' counts of grades up to date.
+fn ReferenceTrack.count_frame(edit self, edit scores: Scores, is_match: Bool) {
+  former = @grade()
+  @frames += 1
+  if is_match { @matches += 1 }
+  scores.regrade(former, @grade())
+}
+
 pub type History {
   pub readonly scores: Scores = Scores {},
   pub readonly timeline: Timeline = Timeline.new(),
@@ -134,14 +142,13 @@ fn History.record_match(edit self, reference: Size, report: Size) {
 
   track.last_report = report
   track.is_lost = false
-  track.frames += 1
-  track.matches += 1
+  track.count_frame(edit @scores, is_match: true)
 }
 
 fn History.record_miss(edit self, reference: Size) {
   edit track = @references[reference]
   track.is_lost = track.last_report is not none
-  track.frames += 1
+  track.count_frame(edit @scores, is_match: false)
   @timeline.add_lasting(@scores.frames, :gap(reference))
 }
 

@@ -1,5 +1,6 @@
 // The totals for a sequence of frames, and the usual ratios of them. A ratio is none when it would
 // divide by 0.
+import ./coverage { Grade }
 
 // This is 2^64, which is more than the number of matches, so a total in this unit can't overflow.
 const huge_unit = 4_294_967_296.0 * 4_294_967_296.0
@@ -29,6 +30,25 @@ pub data Scores {
   // References that were ignored, and reports that were excused. No other count includes them.
   ignored: Size = 0,
   excused: Size = 0,
+  // References that have each grade now. Each counts once, however many frames have listed it.
+  mostly_tracked: Size = 0,
+  partly_tracked: Size = 0,
+  mostly_lost: Size = 0,
+}
+
+// Moves a reference from one grade's count to another's. A new reference has no former grade.
+internal fn Scores.regrade(edit self, former: Grade?, grade: Grade?) {
+  @add_to_grade(former, -1)
+  @add_to_grade(grade, 1)
+}
+
+fn Scores.add_to_grade(edit self, grade: Grade?, change: Int) {
+  match grade {
+    some(:mostly_tracked) => @mostly_tracked += change
+    some(:partly_tracked) => @partly_tracked += change
+    some(:mostly_lost) => @mostly_lost += change
+    none => {}
+  }
 }
 
 // Adds a match's distance to the total.

@@ -17,6 +17,7 @@ test "an ignored reference excuses one report, and has no duplicate" {
     phantoms: 1,
     ignored: 2,
     excused: 1,
+    mostly_tracked: 1,
   }
 }
 
@@ -36,6 +37,8 @@ test "a pairing keeps its report from a closer newcomer, whichever is ignored" {
     total_distance: 0.75,
     ignored: 2,
     excused: 1,
+    mostly_tracked: 1,
+    mostly_lost: 1,
   }
 }
 
@@ -89,7 +92,8 @@ test "a mark for an id that isn't listed, or a second mark, does nothing" {
   var scorer = LineScorer.new(1.0)
   references: List<(Text, F64)> = [("a", 0.0), ("b", 5.0)]
   scorer.add_marked_frame(references, [(1, 0.0)], apart, ignored: ["z", "b", "b"], optional: [9])
-  expect scorer.scores() == Scores { frames: 1, references: 1, reports: 1, matches: 1, ignored: 1 }
+  expect scorer.scores()
+    == Scores { frames: 1, references: 1, reports: 1, matches: 1, ignored: 1, mostly_tracked: 1 }
 }
 
 test "an optional report is a match if it's assigned, and is otherwise excused" {
@@ -97,8 +101,16 @@ test "an optional report is a match if it's assigned, and is otherwise excused" 
   expect told(add_marked(edit scorer, "a@0 | [1@0] [2@0.5] [3@7] 4@9"))
     == "a matches 1, 4 is a phantom, nothing excuses 2, nothing excuses 3"
 
-  expect scorer.scores()
-    == Scores { frames: 1, references: 1, reports: 2, matches: 1, phantoms: 1, excused: 2 }
+  expect scorer.scores() == Scores {
+    frames: 1,
+    references: 1,
+    reports: 2,
+    matches: 1,
+    phantoms: 1,
+    excused: 2,
+    mostly_tracked: 1,
+  }
+
   expect scorer.scores().precision() == 0.5
 }
 

@@ -1,7 +1,10 @@
 // Compares the scorer with a slow reading of the rules, on small and crowded sequences. Ties leave
 // a choice of matches, so the model judges each frame's matches, and then works out all the rest
 // from the log of them.
-import idtrack { Event, EventKind, Excuse, FrameResult, MarkedFrameResult, Match, Scorer, Scores }
+import idtrack {
+  Event, EventKind, Excuse, FrameResult, Grade, MarkedFrameResult, Match, ReferenceRow, Scorer,
+  Scores,
+}
 import random
 import ./helpers { apart }
 
@@ -212,6 +215,37 @@ fn model_timeline(frames: [List<EventKind<Int, Int>>]) -> List<Event<Int, Int>> 
   timeline
 }
 
+// Works out each reference's row from the frames that list it, their matches and all their events.
+fn model_rows(
+  shots: [Shot],
+  log: [List<Pair>],
+  kinds: [EventKind<Int, Int>],
+) -> List<ReferenceRow<Int>> {
+  references_in_order(shots).map(reference => {
+    frames = shots.count(shot => shot.references.any(object => object.0 == reference))
+    matches = log.count(pairs => pairs.any(pair => pair.0 == reference))
+    ReferenceRow {
+      reference,
+      frames,
+      matches,
+      misses: kinds.count(kind => kind == :gap(reference)),
+      switches: kinds.count(kind => kind is :switch(id, _, _) and id == reference),
+      breaks: kinds.count(kind => kind == :rejoined(reference)),
+      grade: model_grade(F64(matches) / F64(frames)),
+    }
+  })
+}
+
+fn model_grade(coverage: F64) -> Grade {
+  if coverage < 0.2 {
+    :mostly_lost
+  } else if coverage < 0.8 {
+    :partly_tracked
+  } else {
+    :mostly_tracked
+  }
+}
+
 fn pairs_of(frame: FrameResult<Int, Int>) -> List<Pair> {
   frame.matches.map(found => (found.reference, found.report))
 }
@@ -277,7 +311,8 @@ fn expect_unmatched(shot: Shot, matched: [Pair], misses: List<Int>, phantoms: Li
     == shot.reports.map(object => object.0).filter(id => matched.all(pair => pair.1 != id))
 }
 
-// Checks the timeline and the scores, given the frames that were scored and their matches.
+// Checks the timeline, the rows and the scores, given the frames that were scored and their
+// matches.
 fn expect_history(
   scorer: Scorer<Int, Int>,
   shots: [Shot],
@@ -292,6 +327,9 @@ fn expect_history(
   expect scorer.timeline() == model_timeline(kinds_by_frame)
 
   all_kinds = kinds_by_frame.flat_map(kinds => kinds)
+  rows = model_rows(shots, log, all_kinds)
+  expect scorer.rows() == rows
+
   scores = scorer.scores()
   expect scores == Scores {
     frames: shots.size,
@@ -307,6 +345,9 @@ fn expect_history(
     total_distance,
     ignored,
     excused,
+    mostly_tracked: rows.count(row => row.grade is :mostly_tracked),
+    partly_tracked: rows.count(row => row.grade is :partly_tracked),
+    mostly_lost: rows.count(row => row.grade is :mostly_lost),
   }
 
   expect 2 * scores.swaps <= scores.switches
@@ -370,6 +411,7 @@ test "renaming the reports changes nothing but the names" (seed: u64) {
   }
 
   expect renamed.scores() == plain.scores()
+  expect renamed.rows() == plain.rows()
   expect renamed.pair_tracks().pairs.map(pair => (pair.reference, pair.report))
     == plain.pair_tracks().pairs.map(pair => (pair.reference, "#{names[pair.report - 10]}"))
 }
@@ -396,6 +438,7 @@ test "renaming the reports changes nothing but the names when objects are marked
   }
 
   expect renamed.scores() == plain.scores()
+  expect renamed.rows() == plain.rows()
   expect renamed.pair_tracks().pairs.map(pair => (pair.reference, pair.report))
     == plain.pair_tracks().pairs.map(pair => (pair.reference, names[pair.report - 10]))
 }
@@ -454,6 +497,7 @@ test "where nothing ties, the answers are those without the ignored and the excu
 // Compares all but the counts of what `marked` left out.
 fn expect_same_answers(marked: Scorer<Int, Int>, plain: Scorer<Int, Int>) {
   expect Scores { ..marked.scores(), ignored: 0, excused: 0 } == plain.scores()
+  expect marked.rows() == plain.rows()
   expect marked.timeline() == plain.timeline()
   expect marked.pair_tracks() == plain.pair_tracks()
 }
@@ -468,6 +512,8 @@ test "renaming the references changes nothing but the names" (seed: u64) {
   }
 
   expect renamed.scores() == plain.scores()
+  expect renamed.rows()
+    == plain.rows().map(row => ReferenceRow { ..row, reference: 2 - row.reference })
   expect renamed.pair_tracks().pairs.map(pair => (pair.reference, pair.report))
     == plain.pair_tracks().pairs.map(pair => (2 - pair.reference, pair.report))
 }
@@ -495,6 +541,7 @@ test "frames whose distance function fails leave no trace" (seed: u64) {
   }
 
   expect troubled.scores() == plain.scores()
+  expect troubled.rows() == plain.rows()
   expect troubled.timeline() == plain.timeline()
   expect troubled.pair_tracks() == plain.pair_tracks()
 }
@@ -515,6 +562,7 @@ test "marked frames whose distance function fails leave no trace" (seed: u64) {
   }
 
   expect troubled.scores() == plain.scores()
+  expect troubled.rows() == plain.rows()
   expect troubled.timeline() == plain.timeline()
   expect troubled.pair_tracks() == plain.pair_tracks()
 }

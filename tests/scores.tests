@@ -19,6 +19,7 @@ test "the totals and ratios of a short sequence" {
     switches: 1,
     breaks: 1,
     total_distance: 1.25,
+    partly_tracked: 2,
   }
 
   expect scores.accuracy() == -0.125 and scores.mean_distance() == 0.25
