@@ -95,6 +95,29 @@ fn chain(tracks: Size) -> Bool {
   scorer.pair_tracks().shared_frames() == tracks * 5
 }
 
+// Each reference lives for 10 frames, beside nine others, and is matched in the first 0 to 9 of
+// them. The scores are read after every frame.
+fn passers_by(tracks: Size) -> Bool {
+  var scorer = Scorer<Int, Int>.new(1.0)
+  for frame in 0..tracks + 9 {
+    first = max(frame - 9, 0)
+    seen = min(frame + 1, tracks)
+    references = List.filled_by(seen - first, index => (first + index, F64(first + index) * 3.0))
+    reports = references.filter(((id, _)) => frame - id < id % 10)
+    scorer.add_frame(references, reports, (a, b) => (a - b).abs())
+
+    so_far = scorer.scores()
+    if so_far.mostly_tracked + so_far.partly_tracked + so_far.mostly_lost != seen { return false }
+  }
+
+  scores = scorer.scores()
+  rows = scorer.rows()
+  scores.mostly_tracked == tracks / 5
+    and scores.mostly_lost == tracks / 5
+    and rows.size == tracks
+    and rows.all(row => row.frames == 10 and row.matches == row.reference % 10)
+}
+
 data WrongScores { name: Text }
 
 fn timed<E>(name: Str, run: fn() -> Bool fails E) {
@@ -107,6 +130,7 @@ fn main() {
   timed("100 objects, 20,000 frames", () => long_sequence(100, 20_000))
   timed("1,000 objects, 1,000 frames", () => long_sequence(1_000, 1_000))
   timed("a chain of 100,000 tracks", () => chain(100_000))
+  timed("1,000,000 tracks, with the scores read after each frame", () => passers_by(1_000_000))
   timed("1,000 by 1,000, all within the limit", () => crowd(1_000, 1_000, 1, apart))
   timed("1,000 by 1,000, all tied", () => crowd(1_000, 1_000, 1, (_, _) => 1.0))
   timed("1,000 by 2,000, all within the limit", () => crowd(1_000, 2_000, 1, apart))
