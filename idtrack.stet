@@ -233,6 +233,16 @@ pub fn Scorer.scores(self) -> Scores {
 // How well each reference has been followed so far, in the order that they first appeared. A frame
 // that ignores a reference has no part in its row.
 pub fn Scorer.rows(self) -> List<ReferenceRow<ReferenceId>> {
+  claim result.map(row => row.reference) == @reference_ids.keys()
+  claim every row in result { coverage.is_graded(row) }
+  claim scores.is_total_of(@scores(), result)
+
+  // A tracker gets no credit for a reference that it never found, or blame for one it never missed.
+  claim every row in result {
+    (row.matches > 0 or row.grade is :mostly_lost)
+      and (row.misses > 0 or row.grade is :mostly_tracked)
+  }
+
   @sequence.history.rows(@reference_ids)
 }
 

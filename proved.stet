@@ -1,6 +1,8 @@
 // This file is only here for its proofs. Generic code is proved for the types and functions that
 // it's called with, and this makes those calls.
-import ./idtrack { Event, FrameResult, MarkedFrameResult, Scorer, Scores, Step, TrackPairing }
+import ./idtrack {
+  Event, FrameResult, MarkedFrameResult, ReferenceRow, Scorer, Scores, Step, TrackPairing,
+}
 import ./scoring/frame { Frame, are_distinct, with_new_ids }
 import ./scoring/input { has_distinct_ids }
 
@@ -42,12 +44,18 @@ pub fn pair_any_tracks(scorer: Scorer<Text, Size>) -> TrackPairing<Text, Size> {
 // All that a scorer says about a sequence.
 pub data Summary {
   scores: Scores,
+  rows: List<ReferenceRow<Text>>,
   timeline: List<Event<Text, Size>>,
   tracks: TrackPairing<Text, Size>,
 }
 
 fn summarize(scorer: Scorer<Text, Size>) -> Summary {
-  Summary { scores: scorer.scores(), timeline: scorer.timeline(), tracks: scorer.pair_tracks() }
+  Summary {
+    scores: scorer.scores(),
+    rows: scorer.rows(),
+    timeline: scorer.timeline(),
+    tracks: scorer.pair_tracks(),
+  }
 }
 
 // Scores a sequence as it is, and again with each reported id replaced by `names[id]`. Nothing
@@ -58,6 +66,7 @@ pub fn score_with_both_names(limit: F64, frames: [AnyFrame], names: [Size]) -> (
   // Nor can it get a good frame refused, which would leave the other claims with nothing to say.
   claim succeeds == (limit >= 0.0 and every frame in frames { frame.is_valid() })
   claim if succeeds { identical(result.0.scores, result.1.scores) }
+  claim if succeeds { result.0.rows == result.1.rows }
   claim if succeeds {
     is_renamed_timeline(result.1.timeline, result.0.timeline, names)
   }

@@ -36,3 +36,10 @@ pub fn grade_of(matches: Size, frames: Size) -> Grade? {
   if 5 * matches >= 4 * frames { return :mostly_tracked }
   if 5 * matches < frames { :mostly_lost } else { :partly_tracked }
 }
+
+// Whether a row has the grade that its matches and misses call for.
+pub spec fn is_graded<ReferenceId>(row: ReferenceRow<ReferenceId>) -> Bool {
+  row.matches + row.misses == row.frames > 0
+    and (row.grade is :mostly_tracked) == (row.matches >= 4 * row.misses)
+    and (row.grade is :mostly_lost) == (row.misses > 4 * row.matches)
+}

@@ -1,9 +1,9 @@
 // Follows each track from one frame's matches to the next, and records what went wrong.
 import ./assignment { cost_of }
-import ./coverage { Grade, ReferenceRow, grade_of }
+import ./coverage { Grade, ReferenceRow, grade_of, is_graded }
 import ./frame { Frame }
 import ./matching { Matching, paired_rows }
-import ./scores { Scores }
+import ./scores { Scores, is_total_of }
 import ./swaps { Swap }
 import ./timeline { Timeline, agrees_with }
 
@@ -20,11 +20,18 @@ type ReferenceTrack {
 
 fn ReferenceTrack.grade(self) -> Grade? { grade_of(@matches, @frames) }
 
-// Counts a frame that lists the reference, and keeps the scores' counts of grades up to date.
+// Counts a frame that lists the reference, both here and in the scores.
 fn ReferenceTrack.count_frame(edit self, edit scores: Scores, is_match: Bool) {
   former = @grade()
   @frames += 1
-  if is_match { @matches += 1 }
+  scores.references += 1
+  if is_match {
+    @matches += 1
+    scores.matches += 1
+  } else {
+    scores.misses += 1
+  }
+
   scores.regrade(former, @grade())
 }
 
@@ -36,6 +43,13 @@ pub type History {
   claim @scores.matches + @scores.misses == @scores.references
   claim @scores.matches + @scores.phantoms == @scores.reports
   claim agrees_with(@timeline.events, @scores)
+  claim @references.sum(track => Int(track.frames)) == @scores.references
+  claim @references.sum(track => Int(track.matches)) == @scores.matches
+  claim @references.sum(track => Int(track.switches)) == @scores.switches
+  claim @references.sum(track => Int(track.breaks)) == @scores.breaks
+  claim @references.count(track => track.grade() == :mostly_tracked) == @scores.mostly_tracked
+  claim @references.count(track => track.grade() == :partly_tracked) == @scores.partly_tracked
+  claim @references.count(track => track.grade() == :mostly_lost) == @scores.mostly_lost
 
 pub fn History.new() -> History { History {} }
 
@@ -52,6 +66,8 @@ pub fn History.grow_to(edit self, references: Size) {
 }
 
 pub fn History.record(edit self, frame: Frame, matching: Matching, swaps: [Swap]) {
+  require matching.column_of.size == frame.references.size
+
   claim @scores.matches == old @scores.matches + matching.size
   claim @scores.references == old @scores.references + frame.references.size
   claim @scores.reports == old @scores.reports + frame.reports.size
@@ -66,6 +82,9 @@ pub fn History.record(edit self, frame: Frame, matching: Matching, swaps: [Swap]
   }
 
   for row, partner in matching.column_of {
+    invariant @scores.references == old @scores.references + row
+    invariant @scores.matches == old @scores.matches + paired_rows(matching.column_of[..row]).size
+    invariant @scores.phantoms == old @scores.phantoms
     invariant if frame.fits(matching) { @follows(old self, frame, matching, row) }
     invariant if frame.fits(matching) {
       @counts_changes(old self, frame, matching, paired_rows(matching.column_of[..row]))
@@ -87,10 +106,7 @@ pub fn History.record(edit self, frame: Frame, matching: Matching, swaps: [Swap]
   @record_phantoms(frame, matching)
 
   @scores.frames += 1
-  @scores.references += frame.references.size
-  @scores.reports += frame.reports.size
-  @scores.matches += matching.size
-  @scores.misses += frame.references.size - matching.size
+  @scores.reports += frame.reports.size - matching.size
   @scores.phantoms += frame.reports.size - matching.size
 }
 
@@ -112,6 +128,10 @@ pub fn History.rows<ReferenceId: Key + Copy + Owned>(
   self,
   ids: Set<ReferenceId>,
 ) -> List<ReferenceRow<ReferenceId>> {
+  claim result.size == @references.size
+  claim every number, row in result { row.reference == ids.key_at(number) and is_graded(row) }
+  claim is_total_of(@scores, result)
+
   List.filled_by(@references.size, number => {
     track = @references[number]
     ReferenceRow {
@@ -143,6 +163,7 @@ fn History.record_match(edit self, reference: Size, report: Size) {
   track.last_report = report
   track.is_lost = false
   track.count_frame(edit @scores, is_match: true)
+  @scores.reports += 1
 }
 
 fn History.record_miss(edit self, reference: Size) {

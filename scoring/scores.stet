@@ -1,6 +1,6 @@
 // The totals for a sequence of frames, and the usual ratios of them. A ratio is none when it would
 // divide by 0.
-import ./coverage { Grade }
+import ./coverage { Grade, ReferenceRow }
 
 // This is 2^64, which is more than the number of matches, so a total in this unit can't overflow.
 const huge_unit = 4_294_967_296.0 * 4_294_967_296.0
@@ -81,4 +81,16 @@ pub fn Scores.recall(self) -> F64? { ratio(F64(@matches), @references) }
 
 pub fn ratio(amount: F64, count: Int) -> F64? {
   if count == 0 { none } else { amount / F64(count) }
+}
+
+// Whether the rows' counts add up to the scores, and as many rows have each grade as they say.
+pub spec fn is_total_of<ReferenceId>(scores: Scores, rows: [ReferenceRow<ReferenceId>]) -> Bool {
+  rows.sum(row => Int(row.frames)) == scores.references
+    and rows.sum(row => Int(row.matches)) == scores.matches
+    and rows.sum(row => Int(row.misses)) == scores.misses
+    and rows.sum(row => Int(row.switches)) == scores.switches
+    and rows.sum(row => Int(row.breaks)) == scores.breaks
+    and rows.count(row => row.grade is :mostly_tracked) == scores.mostly_tracked
+    and rows.count(row => row.grade is :partly_tracked) == scores.partly_tracked
+    and rows.count(row => row.grade is :mostly_lost) == scores.mostly_lost
 }
