@@ -103,6 +103,7 @@ pub fn solve_for_rest(
   claim is_maximal(result, old options) and is_largest(result, old options)
 
   loop {
+    // Only the costs change between passes.
     invariant offers_the_same(options, old options)
 
     matching = solve(options, columns, :most_pairs)

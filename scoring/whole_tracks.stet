@@ -74,6 +74,12 @@ pub fn with_ids<ReferenceId: Key + Copy + Owned, ReportId: Key + Copy + Owned>(
   references: Set<ReferenceId>,
   reports: Set<ReportId>,
 ) -> List<TrackPair<ReferenceId, ReportId>> {
+  claim result.size == pairs.size
+  claim every index, pair in pairs {
+    references.position(result[index].reference) == pair.reference
+      and reports.position(result[index].report) == pair.report
+  }
+
   pairs.map(pair => TrackPair {
     reference: references.key_at(pair.reference),
     report: reports.key_at(pair.report),
