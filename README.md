@@ -1,5 +1,5 @@
 # idtrack
-A Stet package that scores an object tracker against reference paths. For each frame, you give it the *references* (where things really were), the *reports* (where the tracker said they were) and a distance function. It counts misses, phantoms, broken tracks, switches and swaps, says when each happened, and finds the best pairing of whole tracks.
+A Stet package that scores an object tracker against reference paths. For each frame, you give it the *references* (where things really were), the *reports* (where the tracker said they were) and a distance function. It counts misses, phantoms, broken tracks, switches and swaps, says when each happened, grades how well each reference was followed, and finds the best pairing of whole tracks.
 
 Add it to your program with `stet add PATH_TO_THIS_FOLDER lab/idtrack`, and then:
 
@@ -39,11 +39,12 @@ demo/main.stet is a longer example, with points in a plane.
 | `add_frame(references, reports, distance)` | Scores the next frame, and returns its `matches`, `misses` and `phantoms`. Each object is `(id, value)`, and the values can be of any types. |
 | `add_marked_frame(references, reports, distance, ignored, optional)` | The same, with the ids of the references to ignore and of the optional reports (see Marks). Either list can be left out. It also returns the `excused` reports. |
 | `scores()` | The counts so far, with `accuracy()` (MOTA), `mean_distance()` (MOTP), `precision()` and `recall()`. |
+| `rows()` | A row for each reference, with its own counts so far and its grade (see Rows and grades). |
 | `timeline()` | The events so far, in order. Each has a `first_frame`, a `last_frame` and a `kind`. |
 | `pair_tracks()` | The one-to-one `pairs` of whole tracks that are within the limit in the most frames, with `f1()` (IDF1), `precision()` and `recall()`. |
 | `is_paired(reference, report)` | Whether these two have matched, and neither has matched another since. |
 
-Frames are numbered from 0 as they're added, so add the empty ones too. A ratio is none if it would divide by 0.
+Frames are numbered from 0 as they're added, so add the empty ones too. A ratio is none if it would divide by 0. A later version may add counts to `Scores`, so end a pattern that takes it apart with `..`.
 
 A frame is refused, and nothing is counted, if an id is listed twice on one side, if a distance is negative or NaN, or if your distance function fails, whether the objects are marked or not. The error has their indexes in your lists. If rounding can take your distance just below 0, as with `1 - IoU`, return `max(distance, 0.0)`. Return infinity for two objects that must never match.
 
@@ -92,6 +93,52 @@ ignored 1, excused 2
 - **A report is *excused*** if it's assigned to an ignored reference, or if it's optional and is assigned to nothing. So an ignored reference excuses one report at most, and an optional report that's assigned to an ordinary reference is a match. `excused` is in the order of your reports.
 - **The rest is scored as if the ignored references and the excused reports hadn't been listed.** Only the scores' `ignored` and `excused` count them, once for each frame. An excuse makes no pairing, ends none, adds no distance and has no event. So if a tracker changes an object's id while it's ignored, the switch or the swap is charged when it next matches.
 
+## Rows and grades
+`rows()` says how well each reference has been followed so far, even one that was never matched. The rows are in the order that you first gave the references. Each is a `ReferenceRow`, with the `reference`'s id, the number of `frames` that listed it, its `matches`, `misses`, `switches` and `breaks`, and its `grade`.
+
+A reference's *coverage* is its matches divided by its frames, whichever reports it matched. That sets its `Grade`, and the scores count the references that have each one:
+
+| Coverage | Grade | Count in the scores |
+|-|-|-|
+| 4/5 or more | `:mostly_tracked` | `mostly_tracked` |
+| At least 1/5, and below 4/5 | `:partly_tracked` | `partly_tracked` |
+| Below 1/5 | `:mostly_lost` | `mostly_lost` |
+
+```stet
+import lab/idtrack { Scorer }
+
+fn apart(a: F64, b: F64) -> F64 { (a - b).abs() }
+
+fn main() {
+  var scorer = Scorer<Text, Int>.new(limit: 1.0)
+  herd: List<(Text, F64)> = [("ann", 0.0), ("bo", 5.0), ("cy", 9.0)]
+  scorer.add_frame(herd, [(1, 0.1), (2, 5.1)], apart)
+  scorer.add_frame(herd, [(1, 0.2)], apart)
+  scorer.add_frame(herd, [(1, 0.1), (3, 4.9)], apart)
+
+  for row in scorer.rows() {
+    Console.print("{row.reference} is {row.grade}, with matches in {row.matches} of {row.frames} frames")
+    Console.print("  misses {row.misses}, switches {row.switches}, breaks {row.breaks}")
+  }
+
+  scores = scorer.scores()
+  Console.print("MT {scores.mostly_tracked}, PT {scores.partly_tracked}, ML {scores.mostly_lost}")
+}
+```
+```text
+ann is mostly tracked, with matches in 3 of 3 frames
+  misses 0, switches 0, breaks 0
+bo is partly tracked, with matches in 2 of 3 frames
+  misses 1, switches 1, breaks 1
+cy is mostly lost, with matches in 0 of 3 frames
+  misses 3, switches 0, breaks 0
+MT 1, PT 1, ML 1
+```
+
+- **A grade is for the frames so far,** so it can go up or down. A reference counts once in the three counts, however many frames list it.
+- **A frame that ignores a reference has no part in its row,** as if it hadn't been listed there. So a reference gets its row, and its place in the order, from the first frame that lists it and doesn't ignore it. One that has only been ignored has no row and no grade.
+- **`scores()` is cheap enough to read after every frame,** however many tracks there are. `rows()` builds its list afresh, so it takes longer with more references.
+
 ## Releasing your program
 Your program can be proved and released with any of those ids and values and any distance function, including one that indexes a table, can fail or has effects. It needs no proof or setting of its own, and if it has no claims, it proves none of the package's.
 
@@ -135,7 +182,7 @@ Of a frame with no marks:
 - A match becomes a pairing, and nothing else does. It stands until one side matches another, and ends then. Whenever a pairing is within the limit it's matched, whatever else is closer.
 - `switches` counts exactly the matches whose reference last matched a different report, and `breaks` exactly those whose reference has been missed since its last match. `duplicates` counts exactly the phantoms that are within the limit of a reference.
 - The timeline has as many switches, breaks and swaps as the scores count.
-- Consistently renaming the reported ids changes nothing in the scores, the timeline or the pairing of whole tracks but those names, so it never creates a switch, and it gets no good frame refused. The objects have to stay in the same order.
+- Consistently renaming the reported ids changes nothing in the scores, the rows, the timeline or the pairing of whole tracks but those names, so it never creates a switch, and it gets no good frame refused. The objects have to stay in the same order.
 - A frame is refused exactly when it has a repeated id or a negative or NaN distance, and then nothing changes.
 - No track is in two of the pairs of whole tracks.
 
@@ -146,22 +193,28 @@ Of a frame with marks:
 - Only matches make or end pairings, and only matches and misses bear on switches and breaks. A phantom is a duplicate exactly when it's within the limit of a reference that isn't ignored.
 - What's said above of one-to-one matches, the limit, the timeline's counts, refusals and whole tracks holds too. So does renaming, for any mix of frames with and without marks, if the optional ids are renamed as well.
 
+Of the rows, with or without marks:
+- The rows' frames add up to the scores' references, and their matches, misses, switches and breaks to those in the scores. A row's matches and misses add up to its frames.
+- Each row has the one grade that its matches and frames call for, and the scores' three counts agree with the rows. So a row with no match is mostly lost, and one with no miss is mostly tracked.
+
 The proofs are checked for text reference ids and whole-number reported ids, with any distance function that can't fail and always gives one answer for a pair (proved.stet). They cover calls that return: that no call panics or runs forever is only tested.
 
 Where they stop:
 - They count a frame's matches, and say nothing of which of the largest matchings is chosen.
-- The proof about renaming compares two runs. It doesn't say that either one's timeline or pairing of whole tracks is right, and it doesn't cover a frame's own result.
+- They don't say which reference's row a match, a miss, a switch or a break goes to. That each row has at least one frame is checked on every call of `rows()`, which would panic otherwise.
+- The proof about renaming compares two runs. It doesn't say that either one's rows, timeline or pairing of whole tracks is right, and it doesn't cover a frame's own result.
 - The solver relies on its sums never being NaN. That's checked at run time, and it would panic if one were. Distances up to the largest float are tested.
 
 ## What's only tested
 - That a frame's new matches have the least total distance, and that the pairing of whole tracks is the best. Both are compared with trying every possibility, and the solver also with the graph library's. Sums of distances are floats, so "least" is to within one part in 10^11 of the total, even where other distances are far larger.
 - What counts as a swap, and the rest of the timeline: each event's ids and frames, and their order. They're compared with a slow model on random sequences, both crowded ones and ones whose exchanges overlap.
-- That marked frames get the scores, the timeline and the pairing of whole tracks of the same frames without the ignored references and the excused reports, but for the two counts and ties. They're compared with the model, and with `add_frame` on those smaller frames, even where an excuse's distance is huge.
+- Which references have rows, their order, and that each row's counts are its own reference's. They're compared with the same model.
+- That marked frames get the scores, the rows, the timeline and the pairing of whole tracks of the same frames without the ignored references and the excused reports, but for the two counts and ties. They're compared with the model, and with `add_frame` on those smaller frames, even where an excuse's distance is huge.
 - That marked objects are assigned at the least total distance, that ties among them go by order, and the order of a marked frame's result.
 - The frames that two tracks share, the count of frames, the total distance and the ratios, including a mean distance whose total is too large for a float.
 - That the order of a frame's lists changes no score, on sequences where each object has just one partner within the limit.
 - Which objects a refusal names.
 - That renaming the reports changes only the names in each frame's matches and excuses, and that renaming the references changes no score.
 - That a failure of your distance function changes nothing.
-- That a program which adds the package can be proved and released. test/release.sh releases twelve new programs from an empty cache, with and without marks, and checks that none has any of the package's claims to prove. slow/own_claims.sh releases five that have claims of their own. It takes a few minutes and isn't among the project's usual checks, so run it after changing a proof.
-- Large inputs, of up to a million frames or 2,000 objects in a frame, with and without marks (test/large.stet), and the two slow frames above (test/hard_frames.stet). Their answers are checked, and their times are only printed.
+- That a program which adds the package can be proved and released. test/release.sh releases thirteen new programs from an empty cache, with and without marks, and checks that none has any of the package's claims to prove. slow/own_claims.sh releases six that have claims of their own. It takes a few minutes and isn't among the project's usual checks, so run it after changing a proof.
+- Large inputs, of up to a million frames, a million tracks or 2,000 objects in a frame, with and without marks (test/large.stet), and the two slow frames above (test/hard_frames.stet). Their answers are checked, and their times are only printed.

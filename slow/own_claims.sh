@@ -107,6 +107,26 @@ fn run() -> u8 {
 fn main() -> u8 { run() }
 END
 
+# The claim rests on the rows' agreeing with the scores. The ids are records, and the distance could panic.
+expect_release relies_on_the_rows 'mostly lost 1' <<'END'
+import lab/idtrack { ReferenceRow, Scorer, Scores }
+
+data Tag { herd: Int, number: Int }
+
+fn score(references: [(Tag, List<F64>)], reports: [(Int, Int)]) -> (List<ReferenceRow<Tag>>, Scores) {
+  claim if succeeds { result.0.sum(row => Int(row.misses)) == result.1.misses }
+
+  var scorer = Scorer<Tag, Int>.new(limit: 1.0)
+  scorer.add_frame(references, reports, (row, column) => row[column])
+  (scorer.rows(), scorer.scores())
+}
+
+fn main() {
+  (_, scores) = score([(Tag { herd: 2, number: 1 }, [4.0])], [(1, 0)])
+  Console.print("mostly lost {scores.mostly_lost}")
+}
+END
+
 # Every claim in the package can be proved from what was copied, without proofs/found/.
 quietly stet prove deps
 echo "the package's own claims: proved"

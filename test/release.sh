@@ -139,6 +139,10 @@ expect_plain_release readme_marks "$(readme_block text 2)" <<END
 $(readme_block stet 2)
 END
 
+expect_plain_release readme_rows "$(readme_block text 3)" <<END
+$(readme_block stet 3)
+END
+
 # A program from before there were marks takes a frame's result apart.
 expect_plain_release whole_result '0 1 1' <<'END'
 import lab/idtrack { FrameResult, Scorer }
@@ -224,6 +228,7 @@ fn is_tracked<A: Key + Copy + Owned, B: Key + Copy + Owned>(reference: A, report
     and marked.excused.any(excuse => excuse.reference is some(id) and id == reference)
     and scorer.is_paired(reference, report)
     and scorer.timeline().is_empty()
+    and scorer.rows().map(row => row.reference == reference and row.frames == 1) == [true]
     and scores.mean_distance() == 0.5
     and [scores.accuracy(), scores.precision(), scores.recall()].all(ratio => ratio == 1.0)
     and [tracks.f1(), tracks.precision(), tracks.recall()].all(ratio => ratio == 1.0)
