@@ -106,6 +106,8 @@ pub fn History.record(edit self, frame: Frame, matching: Matching, swaps: [Swap]
   @record_phantoms(frame, matching)
 
   @scores.frames += 1
+
+  // The reports that matched were counted with their matches.
   @scores.reports += frame.reports.size - matching.size
   @scores.phantoms += frame.reports.size - matching.size
 }
