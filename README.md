@@ -178,18 +178,18 @@ The last is the slowest that we've found, and not a bound. If some distance with
 Of a frame with no marks:
 - In a frame, matching is one to one, and no match is beyond the limit or at an infinite distance.
 - Matches plus misses equal the references, and matches plus phantoms equal the reports, in each frame and in the totals. A frame's `misses` and `phantoms` are exactly the objects that have no match, in the order that you gave them.
-- A frame has as many matches as it can without breaking a pairing. So no miss is within the limit of a phantom.
 - A match becomes a pairing, and nothing else does. It stands until one side matches another, and ends then. Whenever a pairing is within the limit it's matched, whatever else is closer.
+- The frame's other objects get as many matches as they can. So no miss is within the limit of a phantom.
 - `switches` counts exactly the matches whose reference last matched a different report, and `breaks` exactly those whose reference has been missed since its last match. `duplicates` counts exactly the phantoms that are within the limit of a reference.
 - The timeline has as many switches, breaks and swaps as the scores count.
-- Consistently renaming the reported ids changes nothing in the scores, the rows, the timeline or the pairing of whole tracks but those names, so it never creates a switch, and it gets no good frame refused. The objects have to stay in the same order.
+- Consistently renaming the reported ids changes nothing in the scores, the rows, the timeline or the pairing of whole tracks but those names, as long as the objects stay in the same order. So it never creates a switch. Nor does it get a good frame refused.
 - A frame is refused exactly when it has a repeated id or a negative or NaN distance, and then nothing changes.
 - No track is in two of the pairs of whole tracks.
 
 Of a frame with marks:
-- Each reference is exactly one of a match, a miss or ignored, and each report is exactly one of a match, a phantom or excused. The scores' counts of those, and of references and reports, grow to agree.
+- Each reference is exactly one of a match, a miss or ignored, and each report is exactly one of a match, a phantom or excused. The scores count each one that way, and their `references` and `reports` leave out the ignored and the excused.
 - A report is only excused by an ignored reference within the limit, or by being optional. An ignored reference excuses one at most, and an optional report is never a phantom.
-- A pairing within the limit keeps its report, whoever is ignored. As many objects are assigned as can be without breaking one.
+- A pairing within the limit keeps its report, whoever is ignored. As many of the other objects are assigned as can be, marked or not.
 - Only matches make or end pairings, and only matches and misses bear on switches and breaks. A phantom is a duplicate exactly when it's within the limit of a reference that isn't ignored.
 - What's said above of one-to-one matches, the limit, the timeline's counts, refusals and whole tracks holds too. So does renaming, for any mix of frames with and without marks, if the optional ids are renamed as well.
 
@@ -200,14 +200,15 @@ Of the rows, with or without marks:
 The proofs are checked for text reference ids and whole-number reported ids, with any distance function that can't fail and always gives one answer for a pair (proved.stet). They cover calls that return: that no call panics or runs forever is only tested.
 
 Where they stop:
-- They count a frame's matches, and say nothing of which of the largest matchings is chosen.
+- They don't say that a frame's new matches have the least total distance, or that the pairing of whole tracks is the best.
+- They don't say that `swaps` is right, only that the timeline has as many. It's known to be too high in one case: a swap can be counted although a third reference held one of the two reports in between (see REVIEWS.md).
 - They don't say which reference's row a match, a miss, a switch or a break goes to. That each row has at least one frame is checked on every call of `rows()`, which would panic otherwise.
-- The proof about renaming compares two runs. It doesn't say that either one's rows, timeline or pairing of whole tracks is right, and it doesn't cover a frame's own result.
+- The proof about renaming compares two runs. It doesn't say that either one's rows, timeline or pairing of whole tracks is right, and it doesn't cover what `add_frame` and `add_marked_frame` return.
 - The solver relies on its sums never being NaN. That's checked at run time, and it would panic if one were. Distances up to the largest float are tested.
 
 ## What's only tested
 - That a frame's new matches have the least total distance, and that the pairing of whole tracks is the best. Both are compared with trying every possibility, and the solver also with the graph library's. Sums of distances are floats, so "least" is to within one part in 10^11 of the total, even where other distances are far larger.
-- What counts as a swap, and the rest of the timeline: each event's ids and frames, and their order. They're compared with a slow model on random sequences, both crowded ones and ones whose exchanges overlap.
+- What counts as a swap, and the rest of the timeline: each event's ids and frames, and their order. They're compared with a slow model on random sequences, both crowded ones and ones whose exchanges overlap. The model counts the same extra swaps as the scorer.
 - Which references have rows, their order, and that each row's counts are its own reference's. They're compared with the same model.
 - That marked frames get the scores, the rows, the timeline and the pairing of whole tracks of the same frames without the ignored references and the excused reports, but for the two counts and ties. They're compared with the model, and with `add_frame` on those smaller frames, even where an excuse's distance is huge.
 - That marked objects are assigned at the least total distance, that ties among them go by order, and the order of a marked frame's result.
