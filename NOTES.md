@@ -1,14 +1,13 @@
 # Notes
 
 ## Open questions about the spec
-- **Should a reference have a row if it has only ever been ignored?** The ticket asks for a row for every reference that's given, and doesn't mention marks. But a row has a grade, and the scores count the grades, so rule 12 rules that row out. For the same reason, a frame that ignores a reference isn't one of its frames. The alternative is a row that has no grade.
-- **Should a frame that ignores a reference set its place in the rows?** It doesn't, as it sets no other order. So after `(b@5) |` and then `a@0 b@5 |`, with b ignored in the first, the rows are a and then b. The alternative is b first, since it was given first.
+None.
 
 ## Rules that must always hold
 1. In a frame, no reference and no report is assigned twice, and no match or excuse by a reference is beyond the limit. So an ignored reference excuses one report at most.
 2. Nothing goes uncounted. Each reference that's given is exactly one of a match, a miss or ignored, and each report is exactly one of a match, a phantom or excused. In the scores, matches plus misses equal the references, and matches plus phantoms equal the reports.
 3. A pairing comes only from a match, and one that is still within the limit never loses its report to a closer newcomer, whichever of them is ignored. It outlasts a gap, however long, and stands until one of its two sides matches another.
-4. The rest of a frame's objects, marked or not, are assigned as equals: as many as possible, and then at the least total distance. One part in 10^11 is close enough. So no miss is within the limit of a phantom. Ties go by the order in which objects are given, and never by ids.
+4. The rest of a frame's objects, marked or not, are assigned as equals: as many as possible, and then at the least total distance. One part in 10^11 is close enough. So no miss is within the limit of a phantom. Ties go by the order in which objects are given, though the first listed needn't win, and never by ids.
 5. Consistently renaming the reported ids changes only those names in a frame's result, the scores, the rows, the timeline and the pairing of whole tracks, so it never creates a switch. That's promised only with the objects in the same order.
 6. Whole tracks are paired one to one, and no other pairing shares more frames.
 7. A frame that is refused leaves the scores and the rows as they were. One that lists an id twice on one side, or has a negative or NaN distance, is refused, whether the objects are marked or not. The refusal gives their indexes in the caller's lists.
@@ -19,6 +18,7 @@
 12. But for the counts of ignored references and excused reports, and how a tie goes, the scores, the rows, the timeline and the pairing of whole tracks are those of the same frames without those objects.
 13. Each row has exactly one grade, and the scores' three counts of grades agree with the rows. A reference counts once, however many frames list it.
 14. The rows' matches, misses, switches and breaks add up to those in the scores.
+15. A reference that has only been ignored has no row and no grade. A frame that ignores a reference isn't one of its frames, and doesn't set its place in the rows.
 
 ## Other rules
 - The scores may gain counts, and a program that uses them whole sees those.

@@ -46,6 +46,8 @@ demo/main.stet is a longer example, with points in a plane.
 
 Frames are numbered from 0 as they're added, so add the empty ones too. A ratio is none if it would divide by 0. A later version may add counts to `Scores`, so end a pattern that takes it apart with `..`.
 
+To print the rows or the pairs of whole tracks, or to return the package's answers to another language, you may have to use their fields.
+
 A frame is refused, and nothing is counted, if an id is listed twice on one side, if a distance is negative or NaN, or if your distance function fails, whether the objects are marked or not. The error has their indexes in your lists. If rounding can take your distance just below 0, as with `1 - IoU`, return `max(distance, 0.0)`. Return infinity for two objects that must never match.
 
 ## Marks
@@ -149,7 +151,7 @@ Two kinds of program are left out:
 - **One whose own claim needs something that's only proved here for other ids or distances** (see What's proved). Stet tries that proof again for yours, and may not find it, especially if your distance can fail, panic or have effects. Use a distance that can't, as `row.get(column) else F64.nan()` does, or make yours a `tested claim`.
 
 ## How it scores
-Each frame first keeps every pairing that's within the limit, even after a gap. The objects that are left get as many matches as possible, at the least total distance. Ties go by the order of the lists, and never by the ids. So if two objects are first seen in exactly the same place, a wrong guess can show up later as a swap. And if you sort your lists by id, renaming can change how an exact tie goes, and so add or remove a switch.
+Each frame first keeps every pairing that's within the limit, even after a gap. The objects that are left get as many matches as possible, at the least total distance. Ties go by the order of the lists, and never by the ids, but the first listed needn't win. So if two objects are first seen in exactly the same place, a wrong guess can show up later as a swap. And if you sort your lists by id, renaming can change how an exact tie goes, and so add or remove a switch.
 
 | Count | Event | Meaning |
 |-|-|-|
@@ -172,7 +174,7 @@ Your distance function is called for every reference with every report. After th
 | The same, but the reports are scattered over the next square along | 3 to 5 s |
 | The same, but reference i is (i + 1000 - j)² from report j | 10 to 18 s |
 
-The last is the slowest that we've found, and not a bound. If some distance within the limit is over a thousand times the total that was found, those objects are assigned again, so that its rounding can't hide the small ones. The same goes for a frame whose new excuses total over 32 times the distance of its new matches. Otherwise a marked object costs about what any other does. `pair_tracks()` uses the same solver, on the tracks that were ever within the limit of each other.
+The last is the slowest that we've found, and not a bound. There's no plan to make such frames faster. If some distance within the limit is over a thousand times the total that was found, those objects are assigned again, so that its rounding can't hide the small ones. The same goes for a frame whose new excuses total over 32 times the distance of its new matches. Otherwise a marked object costs about what any other does. `pair_tracks()` uses the same solver, on the tracks that were ever within the limit of each other.
 
 ## What's proved
 Of a frame with no marks:
