@@ -1,4 +1,4 @@
-import ./helpers { scored, story }
+import ./helpers { marked_story, scored, scored_with_marks, story }
 
 const start = "a@0 b@5 | 1@0 2@5"
 const swapped = "a@0 b@5 | 2@0 1@5"
@@ -54,13 +54,16 @@ test "swaps in one frame follow that frame's list, and name the older reference 
   expect story(frames)[4..] == ["frame 1: b and c have swapped", "frame 1: d and a have swapped"]
 }
 
-test "one swap doesn't hide another, whichever reference is listed first" {
+test "a third reference's match outranks coming back, whichever reference is listed first" {
   // a takes the report of b, who is hidden. Before b is back, a leaves that report to c, and then
   // gets it again by a swap with c.
   tangle = [start, "a@0 | 2@0", "a@0 c@9 | 3@0 2@9", "c@9 | 3@9"]
-  events = story(tangle.list() + [each(swapped, "b@5 a@0 | 2@0 1@5")])
-  expect events.filter(line => line.ends_with("swapped")).sorted()
-    == ["frame 4: a and b have swapped", "frame 4: a and c have swapped"]
+  frames = tangle.list() + [each(swapped, "b@5 a@0 | 2@0 1@5")]
+  expect story(frames).filter(line => line.ends_with("swapped"))
+    == ["frame 4: a and c have swapped"]
+
+  scores = scored(frames).scores()
+  expect scores.switches == 5 and scores.swaps == 1
 }
 
 test "it's a swap even if the taker left the report and came back" {
@@ -70,4 +73,32 @@ test "it's a swap even if the taker left the report and came back" {
 test "it isn't a swap if a third reference held one of the reports in between" {
   scores = scored([start, each("c@9 | 1@9", "c@9 | 2@9"), swapped]).scores()
   expect scores.switches == 2 and scores.swaps == 0
+}
+
+test "it isn't a swap if the report that was given up goes to a third reference first" {
+  frames = [start, "a@0 | 2@0", "a@0 c@9 | 2@0 1@9", swapped]
+  expect story(frames) == ["frame 1: a switches from 1 to 2", "frame 3: b switches from 2 to 1"]
+
+  scores = scored(frames).scores()
+  expect scores.switches == 2 and scores.swaps == 0
+}
+
+test "a third reference's match counts in the very frame of the taking" {
+  scores = scored([start, each("a@0 c@9 | 2@0 1@9", "c@9 a@0 | 2@0 1@9"), swapped]).scores()
+  expect scores.switches == 2 and scores.swaps == 0
+}
+
+test "it isn't a swap if the taker gets the report back from a third reference" {
+  scores = scored([start, "a@0 | 2@0", "c@9 | 2@9", swapped]).scores()
+  expect scores.switches == 2 and scores.swaps == 0
+}
+
+test "an excuse, a phantom or the taker's own match of a report doesn't stop a swap" {
+  (between, switches) = each(("a@0 (c@9) | 2@0 1@9", 2), ("a@0 | 2@0 1@9", 2), ("a@0 | 1@0", 4))
+  frames = [start, "a@0 | 2@0", between, swapped]
+  expect marked_story(frames).filter(line => line.ends_with("swapped"))
+    == ["frame 3: a and b have swapped"]
+
+  scores = scored_with_marks(frames).scores()
+  expect scores.switches == switches and scores.swaps == 1
 }
