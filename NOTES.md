@@ -11,7 +11,7 @@ None.
 5. Consistently renaming the reported ids changes only those names in a frame's result, the scores, the rows, the timeline and the pairing of whole tracks, so it never creates a switch. That's promised only with the objects in the same order.
 6. Whole tracks are paired one to one, and no other pairing shares more frames.
 7. A frame that is refused leaves the scores and the rows as they were. One that lists an id twice on one side, or has a negative or NaN distance, is refused, whether the objects are marked or not. The refusal gives their indexes in the caller's lists.
-8. Switches and swaps are both counted. A switch is one reference changing its reported id. A swap is two references exchanging theirs, and is also two switches.
+8. Switches and swaps are both counted. A switch is one reference changing its reported id. A swap is two references exchanging theirs, and is also two switches. It's no swap if a third reference matches either report, from the frame in which the first takes the other's report until the other's next match, and every other swap is counted. An excuse or a phantom isn't a match. A reference is never in two swaps in one frame.
 9. A duplicate is a spare report within the limit of a matched reference.
 10. A program that uses the package as the README allows can be proved and released, with only what adding the package copies into it. So no `pub` function that it can reach has a `proved require`, which every user's release would have to prove. Write `claim if …` instead.
 11. A report is excused if it was assigned to an ignored reference, or if it's optional and was assigned to nothing. An excuse isn't a match: it makes no pairing, ends none, adds no distance and has no event.
@@ -25,8 +25,7 @@ None.
 - Reading the scores takes the same time however many tracks there are.
 - A reference that isn't listed in a frame isn't missed there, so its absence isn't a gap or a break.
 - A reference's first match is never a switch, even if its report used to follow another reference.
-- It's a swap when one reference gives up its report for another's, and the other's next match is the report that was given up, and the first is then paired with the one that it took, even if it left that report and came back. So a reference can be in more than one swap in a frame. Three that pass their reports around are three switches and no swap.
-- It's no swap if a third reference held one of the two reports in between.
+- It's a swap when one reference gives up its report for another's, and the other's next match is the report that was given up, and the first is then paired with the one that it took, even if it left that report and came back. Rule 8's exception for a third reference outranks this. Three that pass their reports around are three switches and no swap.
 - A duplicate is put down to the nearest reference, or the first listed of equals.
 - Within a frame, the timeline has the references' events, then swaps, and then the reports' events. References and reports go in the order of that frame's lists, and a reference is found again before it switches.
 - A swap names first the reference that appeared first. Swaps in one frame go in the order of the first listed reference that completes each.

@@ -148,7 +148,13 @@ fn completes_swap(log: [List<Pair>], loser: Int, taker: Int) -> Bool {
     log[at].has((taker, taken))
       and stands(log[..at], (loser, taken))
       and stands(log[..at], (taker, given_up))
+      and not has_third_match(log[at..], [loser, taker], [taken, given_up])
   }
+}
+
+// Whether some other reference matched one of these reports.
+fn has_third_match(log: [List<Pair>], references: [Int], reports: [Int]) -> Bool {
+  log.any(pairs => pairs.any(pair => reports.has(pair.1) and not references.has(pair.0)))
 }
 
 // The events of the last frame in the log, in order, and as if each were one frame long.
@@ -360,6 +366,17 @@ fn expect_history(
 
 fn share(part: Int, whole: Int) -> F64? {
   if whole > 0 { F64(part) / F64(whole) } else { none }
+}
+
+test "no reference is in two swaps in one frame" (seed: u64) {
+  var scorer = Scorer<Int, Int>.new(limit)
+  for shot in tangled_shots(seed, 500) { shot.add_to(edit scorer) }
+
+  var swappers = Set<(Size, Int)>()
+  for event in scorer.timeline() {
+    :swap(first, second) = event.kind else continue
+    expect swappers.add((event.first_frame, first)) and swappers.add((event.first_frame, second))
+  }
 }
 
 test "where no distances tie, the order of a frame's lists changes no score" (seed: u64) {
