@@ -162,6 +162,8 @@ Each frame first keeps every pairing that's within the limit, even after a gap. 
 | `switches` | `:switch(reference, former, report)` | A reference matches a different report from its last. |
 | `swaps` | `:swap(reference, reference)` | Two references have exchanged their reports, even if one was hidden at the time. That's also two switches. |
 
+It's no swap if a third reference matches either report, from the frame in which the first reference takes the other's report until the other's next match. An excuse or a phantom isn't a match. So a reference is never in two swaps in one frame.
+
 A gap, a phantom or a duplicate that lasts through consecutive frames is one event, and is counted once in each frame.
 
 ## Speed
@@ -203,14 +205,14 @@ The proofs are checked for text reference ids and whole-number reported ids, wit
 
 Where they stop:
 - They don't say that a frame's new matches have the least total distance, or that the pairing of whole tracks is the best.
-- They don't say that `swaps` is right, only that the timeline has as many. It's known to be too high in one case: a swap can be counted although a third reference held one of the two reports in between (see REVIEWS.md).
+- They don't say that `swaps` is right, only that the timeline has as many.
 - They don't say which reference's row a match, a miss, a switch or a break goes to. That each row has at least one frame is checked on every call of `rows()`, which would panic otherwise.
 - The proof about renaming compares two runs. It doesn't say that either one's rows, timeline or pairing of whole tracks is right, and it doesn't cover what `add_frame` and `add_marked_frame` return.
 - The solver relies on its sums never being NaN. That's checked at run time, and it would panic if one were. Distances up to the largest float are tested.
 
 ## What's only tested
 - That a frame's new matches have the least total distance, and that the pairing of whole tracks is the best. Both are compared with trying every possibility, and the solver also with the graph library's. Sums of distances are floats, so "least" is to within one part in 10^11 of the total, even where other distances are far larger.
-- What counts as a swap, and the rest of the timeline: each event's ids and frames, and their order. They're compared with a slow model on random sequences, both crowded ones and ones whose exchanges overlap. The model counts the same extra swaps as the scorer.
+- What counts as a swap, including the rule about a third reference, and the rest of the timeline: each event's ids and frames, and their order. They're compared with a slow model on random sequences, both crowded ones and ones whose exchanges overlap.
 - Which references have rows, their order, and that each row's counts are its own reference's. They're compared with the same model.
 - That marked frames get the scores, the rows, the timeline and the pairing of whole tracks of the same frames without the ignored references and the excused reports, but for the two counts and ties. They're compared with the model, and with `add_frame` on those smaller frames, even where an excuse's distance is huge.
 - That marked objects are assigned at the least total distance, that ties among them go by order, and the order of a marked frame's result.

@@ -85,8 +85,9 @@ pub fn Sequence.add_matched(
   @pairings.grow_to(reference_tracks, report_tracks)
   @history.grow_to(reference_tracks)
   @overlaps.grow_to(reference_tracks)
+  @swap_finder.grow_to(report_tracks)
 
-  @swap_finder.note_takeovers(frame, matching, @pairings)
+  @swap_finder.note_matches(frame, matching, @pairings)
   frame.update_pairings(matching, edit @pairings)
   @history.record(frame, matching, @swap_finder.complete(frame, @pairings))
   @overlaps.record(frame)

@@ -2,29 +2,63 @@
 //
 // Objects often hide one another as they cross, so the two halves of an exchange needn't be in the
 // same frame. One reference gives up its report and takes another's. It's a swap if the other's
-// next match is the report that was given up, and the taker then has the one that it took.
+// next match is the report that was given up, and the taker then has the one that it took, so long
+// as no third reference has matched either report since the taking.
 import ./frame { Frame }
 import ./matching { Matching }
 
 // Two reference tracks. The first is the one that appeared first.
 pub data Swap { first: Size, second: Size }
 
-data Takeover { taker: Size, taken: Size, given_up: Size }
+// `handovers` is the two reports' total from before the frame of the taking.
+data Takeover { taker: Size, taken: Size, given_up: Size, handovers: Int }
 
-// Holds a takeover for each reference that has lost its report, until its next match.
-pub type SwapFinder { takeovers: Map<Size, Takeover> = Map() }
+data ReportTrack {
+  // The reference that last matched it, even if that has since moved on to another report.
+  last_reference: Size? = none,
+  // How often it has matched a reference that wasn't its last.
+  handovers: Size = 0,
+}
+
+pub type SwapFinder {
+  // Holds a takeover for each reference that has lost its report, until its next match.
+  takeovers: Map<Size, Takeover> = Map(),
+  reports: List<ReportTrack> = [],
+}
 
 pub fn SwapFinder.new() -> SwapFinder { SwapFinder {} }
 
-// Notes the first halves in a frame, given the pairings from before it.
-pub fn SwapFinder.note_takeovers(edit self, frame: Frame, matching: Matching, pairings: Matching) {
+// Makes room for this many reported tracks.
+pub fn SwapFinder.grow_to(edit self, reports: Size) { @reports.grow_to(reports, ReportTrack {}) }
+
+// Notes a frame's matches, given the pairings from before it.
+pub fn SwapFinder.note_matches(edit self, frame: Frame, matching: Matching, pairings: Matching) {
+  // This comes first, so that a third reference's match in the frame of the taking counts.
+  @note_takeovers(frame, matching, pairings)
+
+  for row, partner in matching.column_of {
+    column = partner else continue
+    edit track = @reports[frame.reports[column]]
+    if track.last_reference != frame.references[row] {
+      track.last_reference = frame.references[row]
+      track.handovers += 1
+    }
+  }
+}
+
+fn SwapFinder.note_takeovers(edit self, frame: Frame, matching: Matching, pairings: Matching) {
   for row, partner in matching.column_of {
     column = partner else continue
     taker = frame.references[row]
     taken = frame.reports[column]
     given_up = pairings.column_of[taker] else continue
     if pairings.row_of[taken] is some(loser) and loser != taker {
-      @takeovers[loser] = Takeover { taker, taken, given_up }
+      @takeovers[loser] = Takeover {
+        taker,
+        taken,
+        given_up,
+        handovers: @handovers(taken, given_up),
+      }
     }
   }
 }
@@ -37,7 +71,11 @@ pub fn SwapFinder.complete(edit self, frame: Frame, pairings: Matching) -> List<
     // A reference that has lost its report stays unpaired until its next match.
     report = pairings.column_of[reference] else continue
     takeover = @takeovers.swap_remove(reference) else continue
-    if report == takeover.given_up and pairings.column_of[takeover.taker] == takeover.taken {
+    is_exchange =
+      report == takeover.given_up and pairings.column_of[takeover.taker] == takeover.taken
+
+    // The exchange itself hands each report over once. Any more went through a third reference.
+    if is_exchange and @handovers(takeover.taken, takeover.given_up) == takeover.handovers + 2 {
       swaps.add(Swap {
         first: min(reference, takeover.taker),
         second: max(reference, takeover.taker),
@@ -46,4 +84,8 @@ pub fn SwapFinder.complete(edit self, frame: Frame, pairings: Matching) -> List<
   }
 
   swaps.keys()
+}
+
+fn SwapFinder.handovers(self, report: Size, other: Size) -> Int {
+  @reports[report].handovers + @reports[other].handovers
 }
