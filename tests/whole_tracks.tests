@@ -1,4 +1,7 @@
-import ./helpers { scored }
+import graph
+import idtrack { Scorer }
+import random
+import ./helpers { apart, scored }
 
 // The pairs and the frames that they share, as in "a1:3 b2:1".
 fn best_pairs(frames: [Str]) -> Text {
@@ -37,4 +40,33 @@ test "tracks that never meet aren't paired" {
   expect best_pairs(["a@0 | 1@9"]) == ""
   expect scored(["a@0 | 1@9"]).pair_tracks().f1() == 0.0
   expect scored([]).pair_tracks().f1() is none
+}
+
+test "no pairing shares more frames when some tracks meet many others" (seed: u64) {
+  var rng = random.new(seed), scorer = Scorer<Int, Int>.new(1.0)
+  (tracks, most) = (60, 4)
+
+  // A few tracks on each side meet most of the other side's, and the rest meet few.
+  is_busy = List.filled_by(2 * tracks, _ => rng.below(12) == 0)
+  var shortfalls = List<u32>()
+  for reference in 0..tracks {
+    for report in 0..tracks {
+      percent_met = if is_busy[reference] or is_busy[tracks + report] { 80 } else { 3 }
+      frames = if rng.below(100) < percent_met { 1 + rng.below(most) } else { 0 }
+      for _ in 0..frames { scorer.add_frame([(reference, 0.0)], [(report, 0.0)], apart) }
+      shortfalls.push(u32(most - frames))
+    }
+  }
+
+  var best = 0
+  for reference, partner in graph.min_cost_assignment(tracks, tracks, shortfalls) {
+    if partner is some(report) { best += most - shortfalls[reference * tracks + report] }
+  }
+
+  pairing = scorer.pair_tracks()
+  expect pairing.shared_frames() == best
+  expect pairing.pairs.map(pair => pair.reference).is_sorted()
+  for pair in pairing.pairs {
+    expect pair.shared_frames == most - shortfalls[pair.reference * tracks + pair.report]
+  }
 }
