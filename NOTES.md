@@ -23,6 +23,7 @@ None.
 ## Other rules
 - The scores may gain counts, and a program that uses them whole sees those.
 - Reading the scores takes the same time however many tracks there are.
+- The time to pair whole tracks grows about in step with their number, even if they all pass a stuck reference, a stuck report or both.
 - A reference that isn't listed in a frame isn't missed there, so its absence isn't a gap or a break.
 - A reference's first match is never a switch, even if its report used to follow another reference.
 - It's a swap when one reference gives up its report for another's, and the other's next match is the report that was given up, and the first is then paired with the one that it took, even if it left that report and came back. Rule 8's exception for a third reference outranks this. Three that pass their reports around are three switches and no swap.

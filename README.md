@@ -176,7 +176,9 @@ Your distance function is called for every reference with every report. After th
 | The same, but the reports are scattered over the next square along | 3 to 5 s |
 | The same, but reference i is (i + 1000 - j)² from report j | 10 to 18 s |
 
-The last is the slowest that we've found, and not a bound. There's no plan to make such frames faster. If some distance within the limit is over a thousand times the total that was found, those objects are assigned again, so that its rounding can't hide the small ones. The same goes for a frame whose new excuses total over 32 times the distance of its new matches. Otherwise a marked object costs about what any other does. `pair_tracks()` uses the same solver, on the tracks that were ever within the limit of each other.
+The last is the slowest that we've found, and not a bound. There's no plan to make such frames faster. If some distance within the limit is over a thousand times the total that was found, those objects are assigned again, so that its rounding can't hide the small ones. The same goes for a frame whose new excuses total over 32 times the distance of its new matches. Otherwise a marked object costs about what any other does.
+
+`pair_tracks()` uses the same solver, on the tracks that were ever within the limit of each other. A few objects that meet most of the others, such as one that's stuck beside a belt, don't slow it down, whether they're references or reports. Its time then grows about in step with the tracks, and 200,000 take under 0.1 s.
 
 ## What's proved
 Of a frame with no marks:
@@ -223,3 +225,4 @@ Where they stop:
 - That a failure of your distance function changes nothing.
 - That a program which adds the package can be proved and released. test/release.sh releases thirteen new programs from an empty cache, with and without marks, and checks that none has any of the package's claims to prove. slow/own_claims.sh releases six that have claims of their own. It takes a few minutes and isn't among the project's usual checks, so run it after changing a proof.
 - Large inputs, of up to a million frames, a million tracks or 2,000 objects in a frame, with and without marks (test/large.stet), and the two slow frames above (test/hard_frames.stet). Their answers are checked, and their times are only printed.
+- That whole tracks are paired quickly on belts of up to 200,000 parcels that pass stuck objects (test/belts.stet). That fails if the pairing takes much longer than adding the frames did.

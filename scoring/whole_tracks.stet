@@ -3,7 +3,12 @@
 // matched in it.
 import ./assignment { Option }
 import ./frame { Frame }
+import ./matching { Matching }
 import ./scores { ratio }
+
+// Tracks that have met no more reports than this are cheap to move, and are paired in the order
+// that they appeared.
+const few_reports = 32
 
 pub data TrackPair<ReferenceId, ReportId> {
   reference: ReferenceId,
@@ -50,10 +55,7 @@ pub fn Overlaps.record(edit self, frame: Frame) {
 pub fn Overlaps.best_pairs(self, reports: Size) -> List<TrackPair<Size, Size>> {
   claim is_one_to_one(result)
 
-  // Each shared frame is a gain, and so a negative cost.
-  options =
-    @shared.map(counts => counts.map((column, frames) => Option { column, cost: -F64(frames) }))
-  matching = assignment.solve(options, reports, :least_cost)
+  matching = @best_matching(reports)
 
   var pairs = List<TrackPair<Size, Size>>()
   for row, partner in matching.column_of {
@@ -66,6 +68,26 @@ pub fn Overlaps.best_pairs(self, reports: Size) -> List<TrackPair<Size, Size>> {
   }
 
   pairs
+}
+
+fn Overlaps.best_matching(self, reports: Size) -> Matching {
+  // The solver adds one row at a time, and reads all of an earlier row's options whenever it tries
+  // to move it. So a track that has met many reports goes after those that have met fewer, or each
+  // of them could set it searching again.
+  var rows = List.filled_by(@shared.size, row => row)
+  rows.sort_by_int(row => max(@shared[row].size, few_reports))
+
+  // Each shared frame is a gain, and so a negative cost.
+  options =
+    rows.map(row => @shared[row].map((column, frames) => Option { column, cost: -F64(frames) }))
+  solved = assignment.solve(options, reports, :least_cost)
+
+  var matching = Matching.new(rows.size, reports)
+  for index, partner in solved.column_of {
+    if partner is some(column) { matching.pair(rows[index], column) }
+  }
+
+  matching
 }
 
 // The pairs, with each track number replaced by the id at that position.
