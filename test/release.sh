@@ -246,3 +246,61 @@ fn main() {
   Console.print("{results}")
 }
 END
+
+# The program writes a record of its own, which holds the rows and the timeline, as JSON.
+expect_plain_release json_record "$(tr -d ' \n' <<'END'
+{"rows":[
+  {"reference":"a","frames":3,"matches":3,"misses":0,"switches":1,"breaks":0,"grade":"mostly_tracked"},
+  {"reference":"b","frames":3,"matches":2,"misses":1,"switches":1,"breaks":1,"grade":"partly_tracked"}],
+ "timeline":[
+  {"first_frame":1,"last_frame":1,"kind":{"switch":["a",1,2]}},
+  {"first_frame":1,"last_frame":1,"kind":{"gap":"b"}},
+  {"first_frame":1,"last_frame":1,"kind":{"duplicate":[3,"a"]}},
+  {"first_frame":1,"last_frame":1,"kind":{"phantom":4}},
+  {"first_frame":2,"last_frame":2,"kind":{"rejoined":"b"}},
+  {"first_frame":2,"last_frame":2,"kind":{"switch":["b",2,1]}},
+  {"first_frame":2,"last_frame":2,"kind":{"swap":["a","b"]}}]}
+END
+)" <<'END'
+import json { Json }
+import lab/idtrack { Event, ReferenceRow, Scorer }
+
+data Findings is Json { rows: List<ReferenceRow<Text>>, timeline: List<Event<Text, Int>> }
+
+fn apart(a: F64, b: F64) -> F64 { (a - b).abs() }
+
+fn main() {
+  var scorer = Scorer<Text, Int>.new(limit: 1.0)
+  herd: List<(Text, F64)> = [("a", 0.0), ("b", 5.0)]
+  scorer.add_frame(herd, [(1, 0.0), (2, 5.0)], apart)
+  scorer.add_frame(herd, [(2, 0.0), (3, 0.5), (4, 9.0)], apart)
+  scorer.add_frame(herd, [(2, 0.0), (1, 5.0)], apart)
+  Console.print(json.encode(Findings { rows: scorer.rows(), timeline: scorer.timeline() }))
+}
+END
+
+# A Badge can't be written as JSON, and a Pen only by this module. The rows have no Badge in them.
+expect_plain_release ids_without_json 'frame 0: pen 3 is missed
+frame 0: badge 7 is a phantom
+pen 3 is mostly lost
+{"rows":[{"reference":{"number":3},"frames":1,"matches":0,"misses":1,"switches":0,"breaks":0,"grade":"mostly_lost"}]}' <<'END'
+import json { Json }
+import lab/idtrack { ReferenceRow, Scorer }
+
+type Pen { number: Int }
+type Badge { number: Int }
+
+Pen is Json
+Pen is Shown { fn text(self) -> Text { "pen {@number}" } }
+Badge is Shown { fn text(self) -> Text { "badge {@number}" } }
+
+data Findings is Json { rows: List<ReferenceRow<Pen>> }
+
+fn main() {
+  var scorer = Scorer<Pen, Badge>.new(limit: 1.0)
+  scorer.add_frame([(Pen { number: 3 }, 0.0)], [(Badge { number: 7 }, 5.0)], (a, b) => b - a)
+  for event in scorer.timeline() { Console.print("{event}") }
+  for row in scorer.rows() { Console.print("{row.reference} is {row.grade}") }
+  Console.print(json.encode(Findings { rows: scorer.rows() }))
+}
+END

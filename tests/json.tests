@@ -1,6 +1,10 @@
-import idtrack { Event, ReferenceRow }
+import idtrack {
+  Event, FrameError, FrameResult, InvalidLimit, MarkedFrameResult, ReferenceRow, Scorer, Scores,
+  TrackPairing,
+}
 import json { Json }
-import ./helpers { scored }
+import random
+import ./helpers { apart, scored }
 
 data Findings is Json { rows: List<ReferenceRow<Text>>, timeline: List<Event<Text, Int>> }
 
@@ -21,4 +25,73 @@ test "a caller's record of the rows and the timeline is written as JSON" {
     + `{"first_frame":2,"last_frame":2,"kind":{"swap":["a","b"]}}]}`
 
   expect json.encode(Findings { rows: scorer.rows(), timeline: scorer.timeline() }) == expected
+}
+
+// These ids have no line for Json, which they don't need inside a record that has one.
+data Tag { herd: Int, name: Text }
+type Collar = numbered(Int) | plain
+type Serial = distinct u64
+
+// Every type that the package gives its caller.
+data Answers<ReferenceId, ReportId> {
+  frame: FrameResult<ReferenceId, ReportId>,
+  marked_frame: MarkedFrameResult<ReferenceId, ReportId>,
+  scores: Scores,
+  rows: List<ReferenceRow<ReferenceId>>,
+  timeline: List<Event<ReferenceId, ReportId>>,
+  tracks: TrackPairing<ReferenceId, ReportId>,
+  refusals: List<FrameError>,
+  invalid_limit: InvalidLimit,
+}
+
+// Scores a few random frames of these ids, with a repeated id or a negative distance in some.
+fn draw_answers<ReferenceId: Key + Copy + Owned, ReportId: Key + Copy + Owned>(
+  seed: u64,
+  reference_ids: [ReferenceId],
+  report_ids: [ReportId],
+) -> Answers<ReferenceId, ReportId> {
+  var rng = random.new(seed), refusals = List<FrameError>()
+  var scorer = Scorer<ReferenceId, ReportId>.new(1.0)
+  for _ in 0..12 {
+    references = reference_ids.map(id => (id, F64(rng.below(6))))
+    reports = report_ids.map(id => (id, F64(rng.below(6))))
+    scorer.add_frame(references, reports, apart)
+    _ = scorer.add_frame(references + references, reports, apart) catch e { refusals.push(e) }
+    _ = scorer.add_frame(references, reports, (a, b) => a - b) catch e { refusals.push(e) }
+  }
+
+  references = reference_ids.map(id => (id, 0.0))
+  reports = report_ids.map(id => (id, 0.5))
+  Answers {
+    frame: scorer.add_frame(references, reports, apart),
+    marked_frame: scorer.add_marked_frame(references, reports, apart, ignored: reference_ids[..1]),
+    scores: scorer.scores(),
+    rows: scorer.rows(),
+    timeline: scorer.timeline(),
+    tracks: scorer.pair_tracks(),
+    refusals,
+    invalid_limit: InvalidLimit { limit: -1.0 },
+  }
+}
+
+data Archive is Json {
+  plain: Answers<Text, Int>,
+  declared: Answers<Tag, Collar>,
+  compound: Answers<(Int, Text), List<u8>>,
+  wrapped: Answers<Serial, Int?>,
+}
+
+test "every answer can be written as JSON and read back, with many kinds of id" (seed: u64) {
+  archive = Archive {
+    plain: draw_answers<Text, Int>(seed, ["a", "\"b\""], [1, -2]),
+    declared: draw_answers<Tag, Collar>(
+      seed,
+      [Tag { herd: 1, name: "a" }, Tag { herd: 2, name: "a" }],
+      [:numbered(1), :plain],
+    ),
+    compound: draw_answers<(Int, Text), List<u8>>(seed, [(1, "a"), (1, "b")], [[], [0, 255]]),
+    wrapped: draw_answers<Serial, Int?>(seed, [Serial(1), Serial(2)], [none, 0]),
+  }
+
+  expect json.decode<Archive>(json.encode(archive)) == archive
 }
