@@ -22,6 +22,7 @@ None.
 
 ## Other rules
 - The scores may gain counts, and a program that uses them whole sees those.
+- Any answer or refusal can be written as JSON inside a caller's record, if the ids in it can. It's written by its fields and the names of its cases, and not as it prints. Ids that can't be written don't stop a program from being released.
 - Reading the scores takes the same time however many tracks there are.
 - The time to pair whole tracks grows about in step with their number, even if they all pass a stuck reference, a stuck report or both.
 - A reference that isn't listed in a frame isn't missed there, so its absence isn't a gap or a break.

@@ -141,6 +141,30 @@ MT 1, PT 1, ML 1
 - **A frame that ignores a reference has no part in its row,** as if it hadn't been listed there. So a reference gets its row, and its place in the order, from the first frame that lists it and doesn't ignore it. One that has only been ignored has no row and no grade.
 - **`scores()` is cheap enough to read after every frame,** however many tracks there are. `rows()` builds its list afresh, so it takes longer with more references.
 
+## JSON
+If your ids can be written as JSON, so can a record of yours that holds any of the package's answers or refusals. A program whose ids can't be written can do everything else.
+
+```stet
+import json { Json }
+import lab/idtrack { Event, ReferenceRow, Scorer }
+
+data Findings is Json { rows: List<ReferenceRow<Text>>, timeline: List<Event<Text, Int>> }
+
+fn apart(a: F64, b: F64) -> F64 { (a - b).abs() }
+
+fn main() {
+  var scorer = Scorer<Text, Int>.new(limit: 1.0)
+  scorer.add_frame([("ann", 0.0)], [(1, 0.1)], apart)
+  scorer.add_frame([("ann", 0.0)], [(2, 0.1)], apart)
+  Console.print(json.encode(Findings { rows: scorer.rows(), timeline: scorer.timeline() }))
+}
+```
+```text
+{"rows":[{"reference":"ann","frames":2,"matches":2,"misses":0,"switches":1,"breaks":0,"grade":"mostly_tracked"}],"timeline":[{"first_frame":1,"last_frame":1,"kind":{"switch":["ann",1,2]}}]}
+```
+
+An event's `kind` has the name and the ids that How it scores gives it. A single id isn't in a list, as in `{"gap":"ann"}`.
+
 ## Releasing your program
 Your program can be proved and released with any of those ids and values and any distance function, including one that indexes a table, can fail or has effects. It needs no proof or setting of its own, and if it has no claims, it proves none of the package's.
 
@@ -223,6 +247,7 @@ Where they stop:
 - Which objects a refusal names.
 - That renaming the reports changes only the names in each frame's matches and excuses, and that renaming the references changes no score.
 - That a failure of your distance function changes nothing.
-- That a program which adds the package can be proved and released. test/release.sh releases thirteen new programs from an empty cache, with and without marks, and checks that none has any of the package's claims to prove. slow/own_claims.sh releases six that have claims of their own. It takes a few minutes and isn't among the project's usual checks, so run it after changing a proof.
+- The JSON of the rows and the timeline, and that every answer reads back from its JSON.
+- That a program which adds the package can be proved and released. test/release.sh releases sixteen new programs from an empty cache, with and without marks and JSON, and checks that none has any of the package's claims to prove. slow/own_claims.sh releases six that have claims of their own. It takes a few minutes and isn't among the project's usual checks, so run it after changing a proof.
 - Large inputs, of up to a million frames, a million tracks or 2,000 objects in a frame, with and without marks (test/large.stet), and the two slow frames above (test/hard_frames.stet). Their answers are checked, and their times are only printed.
 - That whole tracks are paired quickly on belts of up to 200,000 parcels that pass stuck objects (test/belts.stet). That fails if the pairing takes much longer than adding the frames did.

@@ -7,6 +7,7 @@ pub module
 
 part marked, proofs/ids, proofs/marks, proofs/steps
 
+import json { Json }
 import ./scoring/assignment { Option, offers }
 import ./scoring/coverage
 import ./scoring/frame { Frame, is_near_any, number_tracks, peek_at_tracks, with_new_ids }
@@ -35,6 +36,8 @@ pub type InvalidDistance = input.InvalidDistance
 
 // The limit for a match was negative or NaN.
 pub data InvalidLimit { limit: F64 }
+
+InvalidLimit is Json
 
 InvalidLimit is Shown {
   fn text(self) -> Text { "the limit for a match is {@limit}, and has to be 0 or more" }

@@ -1,5 +1,6 @@
 // How well each reference was followed. Its coverage is its matches divided by the frames that
 // listed it, whichever reports it matched.
+import json { Json }
 
 pub type Grade =
   // Its coverage is 4/5 or more.
@@ -7,6 +8,9 @@ pub type Grade =
   | partly_tracked
   // Its coverage is below 1/5.
   | mostly_lost
+
+// A type that chooses its own text can only be written as JSON if it says so.
+Grade is Json
 
 Grade is Shown {
   fn text(self) -> Text {
@@ -29,6 +33,8 @@ pub data ReferenceRow<ReferenceId> {
   breaks: Size,
   grade: Grade,
 }
+
+ReferenceRow<ReferenceId: Json> is Json
 
 // There's no grade until a frame has listed the reference.
 pub fn grade_of(matches: Size, frames: Size) -> Grade? {

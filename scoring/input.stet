@@ -1,4 +1,5 @@
 // Checks what the caller gives for a frame, and measures which pairs could match.
+import json { Json }
 import ./assignment { Option, offers }
 
 // Why a frame was refused. The numbers are indexes in the lists that were passed.
@@ -8,6 +9,8 @@ pub type FrameError =
   | invalid_distance(InvalidDistance)
 
 pub data InvalidDistance { reference: Size, report: Size, distance: F64 }
+
+FrameError is Json
 
 FrameError is Shown {
   fn text(self) -> Text {

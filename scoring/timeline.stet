@@ -1,4 +1,5 @@
 // What went wrong, and when.
+import json { Json }
 import ./scores { Scores }
 
 // Frames are numbered from 0, in the order that they were added. A gap, a phantom or a duplicate
@@ -23,6 +24,8 @@ pub type EventKind<ReferenceId, ReportId> =
   // The report had no match because the references within the limit had others. This is the
   // nearest.
   | duplicate(ReportId, ReferenceId)
+
+Event<ReferenceId: Json, ReportId: Json> is Json
 
 Event<ReferenceId: Shown, ReportId: Shown> is Shown {
   fn text(self) -> Text {

@@ -143,6 +143,10 @@ expect_plain_release readme_rows "$(readme_block text 3)" <<END
 $(readme_block stet 3)
 END
 
+expect_plain_release readme_json "$(readme_block text 4)" <<END
+$(readme_block stet 4)
+END
+
 # A program from before there were marks takes a frame's result apart.
 expect_plain_release whole_result '0 1 1' <<'END'
 import lab/idtrack { FrameResult, Scorer }

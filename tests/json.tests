@@ -27,6 +27,14 @@ test "a caller's record of the rows and the timeline is written as JSON" {
   expect json.encode(Findings { rows: scorer.rows(), timeline: scorer.timeline() }) == expected
 }
 
+test "the rows and the timeline can be written without a record around them" {
+  scorer = scored(["a@0 |"])
+  expect json.encode(scorer.timeline()) == `[{"first_frame":0,"last_frame":0,"kind":{"gap":"a"}}]`
+  expect json.encode(scorer.rows())
+    == `[{"reference":"a","frames":1,"matches":0,"misses":1,"switches":0,"breaks":0,`
+      + `"grade":"mostly_lost"}]`
+}
+
 // These ids have no line for Json, which they don't need inside a record that has one.
 data Tag { herd: Int, name: Text }
 type Collar = numbered(Int) | plain
