@@ -107,6 +107,75 @@ test "a large cost that was pushed out doesn't hide a near tie" {
   expect solve(options_of([[large], [0.5 + 1e-12], [0.5]]), 1, :most_pairs).row_of == [some(2)]
 }
 
+// Where a large cost comes from, in a problem that's made of many copies of one small table.
+type LargeCost =
+  // Each copy begins with a row that has it for every column.
+  | spare_rows
+  // One row has it for a column of its own, and would rather have any other.
+  | linking_row
+  // The same, but the caller will drop that row, so it has no share of the allowance.
+  | dropped_row
+
+// The table's costs differ by about what the large cost's rounding would hide. Its columns can all
+// be filled, so a best matching gives each copy its own best, which is found by trying them all.
+fn expect_least_in_all(seed: u64, copies: Size, large_cost: LargeCost) {
+  var rng = random.new(seed)
+  unit = [1e-300, 1.0, 1e290][rng.below(3)]
+  large =
+    unit * F64(copies) * 2.0.powi(rng.below(4) + if large_cost is :spare_rows { 8 } else { 3 })
+  step = large * 2.0.powi(-54 - rng.below(3))
+  columns = 1 + rng.below(3)
+  var costs = List.filled_by(columns + 1 + rng.below(2), _ => {
+    List.filled_by(columns, _ => some(unit + F64(rng.below(4)) * step))
+  })
+
+  if large_cost is :spare_rows { costs.insert(0, List.filled(columns, some(large))) }
+  (_, least) =
+    all_outcomes(costs, []).min_by(((size, total)) => (-size, total)) else panic("there's one")
+
+  // The copies take turns, so the linking row finds every column held, and later rows still
+  // compete.
+  own_column = copies * columns
+  var options = List<List<Option>>(), is_dropped = List<Bool>()
+  for index, row in options_of(costs) {
+    if index == columns and large_cost is not :spare_rows {
+      options.push(List.filled_by(own_column + 1, column => {
+        Option { column, cost: if column == own_column { large } else { 0.0 } }
+      }))
+
+      is_dropped.push(large_cost is :dropped_row)
+    }
+
+    for number in 0..copies {
+      options.push(row.map(option => Option { ..option, column: number * columns + option.column }))
+      is_dropped.push(false)
+    }
+  }
+
+  matching = solve_for_rest(options, own_column + 1, is_dropped)
+  var excess = 0.0
+  for number in 0..copies {
+    var total = 0.0
+    for column in number * columns..(number + 1) * columns {
+      total += cost_of(options[matching.row_of[column] else panic("it can be filled")], column)
+    }
+
+    excess += total - least
+  }
+
+  least_in_all = least * F64(copies) + if large_cost is :linking_row { large } else { 0.0 }
+  expect excess <= least_in_all * 1e-11
+}
+
+test "many small losses to rounding don't add up to more than the allowance" (seed: u64) {
+  expect_least_in_all(seed, 500, each(LargeCost.all))
+}
+
+test "the allowance holds for 100,000 copies too" {
+  set_time_limit(120s)
+  expect_least_in_all(each(0, 2), 100_000, each(LargeCost.all))
+}
+
 test "with any number of pairs, it agrees with trying every matching" (
   seed: u64,
   rows: Side,
