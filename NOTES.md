@@ -7,7 +7,7 @@ None.
 1. In a frame, no reference and no report is assigned twice, and no match or excuse by a reference is beyond the limit. So an ignored reference excuses one report at most.
 2. Nothing goes uncounted. Each reference that's given is exactly one of a match, a miss or ignored, and each report is exactly one of a match, a phantom or excused. In the scores, matches plus misses equal the references, and matches plus phantoms equal the reports.
 3. A pairing comes only from a match, and one that is still within the limit never loses its report to a closer newcomer, whichever of them is ignored. It outlasts a gap, however long, and stands until one of its two sides matches another.
-4. The rest of a frame's objects, marked or not, are assigned as equals: as many as possible, and then at the least total distance. One part in 10^11 is close enough. So no miss is within the limit of a phantom. Ties go by the order in which objects are given, though the first listed needn't win, and never by ids.
+4. The rest of a frame's objects, marked or not, are assigned as equals: as many as possible, and then at the least total distance. One part in 10^11 is close enough, however many objects the frame has. So no miss is within the limit of a phantom. Ties go by the order in which objects are given, though the first listed needn't win, and never by ids.
 5. Consistently renaming the reported ids changes only those names in a frame's result, the scores, the rows, the timeline and the pairing of whole tracks, so it never creates a switch. That's promised only with the objects in the same order.
 6. Whole tracks are paired one to one, and no other pairing shares more frames.
 7. A frame that is refused leaves the scores and the rows as they were. One that lists an id twice on one side, or has a negative or NaN distance, is refused, whether the objects are marked or not. The refusal gives their indexes in the caller's lists.

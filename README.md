@@ -200,7 +200,7 @@ Your distance function is called for every reference with every report. After th
 | The same, but the reports are scattered over the next square along | 3 to 5 s |
 | The same, but reference i is (i + 1000 - j)² from report j | 10 to 18 s |
 
-The last is the slowest that we've found, and not a bound. There's no plan to make such frames faster. If some distance within the limit is over a thousand times the total that was found, those objects are assigned again, so that its rounding can't hide the small ones. The same goes for a frame whose new excuses total over 32 times the distance of its new matches. Otherwise a marked object costs about what any other does.
+The last is the slowest that we've found, and not a bound. There's no plan to make such frames faster. If some distance within the limit is over a thousand times the total that was found, those objects are assigned again, so that its rounding can't hide the small ones. The same goes for a frame whose new excuses total over 32 times the distance of its new matches. Otherwise a marked object costs about what any other does. Each answer is also checked for what rounding may have added to its total, and if that could be too much, the objects are assigned again with twice the digits, which takes a little longer than the first time did.
 
 `pair_tracks()` uses the same solver, on the tracks that were ever within the limit of each other. A few objects that meet most of the others, such as one that's stuck beside a belt, don't slow it down, whether they're references or reports. Its time then grows about in step with the tracks, and 200,000 take under 0.1 s.
 
@@ -237,7 +237,7 @@ Where they stop:
 - The solver relies on its sums never being NaN. That's checked at run time, and it would panic if one were. Distances up to the largest float are tested.
 
 ## What's only tested
-- That a frame's new matches have the least total distance, and that the pairing of whole tracks is the best. Both are compared with trying every possibility, and the solver also with the graph library's. Sums of distances are floats, so "least" is to within one part in 10^11 of the total, even where other distances are far larger.
+- That a frame's new matches have the least total distance, and that the pairing of whole tracks is the best. Both are compared with trying every possibility, and the solver also with the graph library's. Sums of distances are floats, so "least" is to within one part in 10^11 of the total, however many objects a frame has, and even where other distances are far larger. That's tested on frames of up to 30,000 references (test/near_ties.stet), and on the solver alone with hundreds of thousands. It's about which objects are matched: `total_distance` is a plain running sum of their distances, and rounds as one does.
 - What counts as a swap, including the rule about a third reference, and the rest of the timeline: each event's ids and frames, and their order. They're compared with a slow model on random sequences, both crowded ones and ones whose exchanges overlap.
 - Which references have rows, their order, and that each row's counts are its own reference's. They're compared with the same model.
 - That marked frames get the scores, the rows, the timeline and the pairing of whole tracks of the same frames without the ignored references and the excused reports, but for the two counts and ties. They're compared with the model, and with `add_frame` on those smaller frames, even where an excuse's distance is huge.

@@ -2,6 +2,7 @@
 // (Jonker and Volgenant). Each row's search only visits the rows that compete with it, so objects
 // that are far apart cost nothing. The graph library's solvers take whole-number costs, which would
 // round distances.
+import hint
 import ./matching { Matching, paired_rows }
 
 part proofs/search, proofs/counting
@@ -22,23 +23,53 @@ const headroom = 1.0 / 4_294_967_296.0 / 4_294_967_296.0
 // A cost that's this many times the total may have rounded away ten of the total's bits.
 const outsized = 1024.0
 
-// The rounding of a total that's this many times another is still within 1 part in 10^11 of that.
+// The share of a total by which it may be above the least.
+const tolerance = 2.5e-13
+
+// The tolerance of a total that's this many times another is still within 1 part in 10^11 of that.
 const dwarfing = 32.0
+
+// Whether a sum is rounded to one float, or keeps twice the digits in two, which is slower.
+type Precision = plain | doubled
 
 // Rows that are left out are counted apart from the amount, and outweigh any amount. One large
 // penalty in their place would swallow the small differences between costs.
-data Cost { left_out: Int = 0, amount: F64 = 0.0 }
-
-fn Cost.plus(self, other: Cost) -> Cost {
-  Cost { left_out: @left_out + other.left_out, amount: @amount + other.amount }
+data Cost {
+  left_out: Int = 0,
+  amount: F64 = 0.0,
+  // What was rounded off the amount. It stays 0 in plain precision.
+  remainder: F64 = 0.0,
 }
 
-fn Cost.minus(self, other: Cost) -> Cost {
-  Cost { left_out: @left_out - other.left_out, amount: @amount - other.amount }
+inline fn Cost.plus(self, other: Cost, precision: Precision) -> Cost {
+  (amount, remainder) = @add_amount(other.amount, other.remainder, precision)
+  Cost { left_out: @left_out + other.left_out, amount, remainder }
+}
+
+inline fn Cost.minus(self, other: Cost, precision: Precision) -> Cost {
+  (amount, remainder) = @add_amount(-other.amount, -other.remainder, precision)
+  Cost { left_out: @left_out - other.left_out, amount, remainder }
+}
+
+inline fn Cost.add_amount(self, amount: F64, remainder: F64, precision: Precision) -> (F64, F64) {
+  if precision is :plain { return (@amount + amount, 0.0) }
+
+  hint.cold_path()
+  (sum, rounded_off) = exact_sum(@amount, amount)
+  exact_sum(sum, rounded_off + (@remainder + remainder))
 }
 
 fn Cost.is_below(self, other: Cost) -> Bool {
-  @left_out < other.left_out or (@left_out == other.left_out and @amount < other.amount)
+  if @left_out != other.left_out { return @left_out < other.left_out }
+  if @amount != other.amount { return @amount < other.amount }
+  @remainder < other.remainder
+}
+
+// The float that's nearest to a + b, and exactly what that leaves over (Knuth's TwoSum).
+fn exact_sum(a: F64, b: F64) -> (F64, F64) {
+  sum = a + b
+  from_b = sum - a
+  (sum, (a - (sum - from_b)) + (b - from_b))
 }
 
 // A row takes the option that has this index in its list.
@@ -48,7 +79,8 @@ data Move { row: Size, option: Size }
 data Route { cost: Cost, last_move: Move, is_final: Bool = false }
 
 // A NaN would leave the queue in no order at all.
-data Queued { cost: Cost, column: Size } where not cost.amount.is_nan()
+data Queued { cost: Cost, column: Size }
+  where not cost.amount.is_nan() and not cost.remainder.is_nan()
 
 fn is_cheaper(a: Queued, b: Queued) -> Bool { a.cost.is_below(b.cost) }
 
@@ -59,6 +91,7 @@ type Search {
   // Each option's cost is cut down to the ceiling, and then scaled.
   ceiling: F64,
   scale: F64,
+  precision: Precision,
   // Each column's dual value. Measured against these, no matched row has a cheaper option than the
   // one that it holds, so no step of a search is negative. A free column's price is 0.
   prices: List<Cost>,
@@ -78,16 +111,24 @@ pub fn solve(options: [List<Option>], columns: Size, goal: Goal) -> Matching {
   claim is_allowed(result, options)
   claim if goal is :most_pairs { is_maximal(result, options) and is_largest(result, options) }
 
-  var ceiling = largest_cost(options)
+  var ceiling = largest_cost(options), precision = Precision.plain
   loop {
-    matching = solve_below(ceiling, options, columns, goal)
+    (matching, search) = solve_below(ceiling, precision, options, columns, goal)
+    total = cost_in_all(options, matching)
+    if total <= 0.0 { return matching }
 
     // An outsized cost can stay in the prices after its row has been pushed out, and hide the
     // differences between the rest. The best matching has no cost above this total, so it's still
     // the best when the higher costs are cut down to twice that.
-    total = cost_in_all(options, matching)
-    if total <= 0.0 or total * outsized >= ceiling { return matching }
-    ceiling = 2.0 * total
+    if total * outsized < ceiling {
+      ceiling = 2.0 * total
+      continue
+    }
+
+    // Each row can still lose a little to rounding, and with many rows that adds up. Doubled
+    // precision loses some 10^15 times less, which no problem that fits in memory can make up.
+    if precision is :doubled or search.is_near_least(options, matching) { return matching }
+    precision = :doubled
   }
 }
 
@@ -113,7 +154,7 @@ pub fn solve_for_rest(
     dropped = make_free(edit options, matching, is_dropped)
     if dropped == 0.0 { return matching }
     rest = cost_in_all(options, matching)
-    if rest == 0.0 or dropped <= rest * dwarfing { return matching }
+    if rest == 0.0 or (dropped.is_finite() and dropped <= rest * dwarfing) { return matching }
   }
 }
 
@@ -136,11 +177,19 @@ fn make_free(edit options: List<List<Option>>, matching: Matching, is_flagged: [
   total
 }
 
-// Solves the problem as if no cost were above the ceiling.
-fn solve_below(ceiling: F64, options: [List<Option>], columns: Size, goal: Goal) -> Matching {
-  claim result.has_shape(options.size, columns)
-  claim is_allowed(result, options)
-  claim if goal is :most_pairs { is_maximal(result, options) and is_largest(result, options) }
+// Solves the problem as if no cost were above the ceiling. The search has the final prices.
+fn solve_below(
+  ceiling: F64,
+  precision: Precision,
+  options: [List<Option>],
+  columns: Size,
+  goal: Goal,
+) -> (Matching, Search) {
+  claim result.0.has_shape(options.size, columns)
+  claim is_allowed(result.0, options)
+  claim if goal is :most_pairs {
+    is_maximal(result.0, options) and is_largest(result.0, options)
+  }
 
   var matching = Matching.new(options.size, columns)
   var search = Search {
@@ -151,6 +200,7 @@ fn solve_below(ceiling: F64, options: [List<Option>], columns: Size, goal: Goal)
     ceiling,
     // Scaling would round the smallest floats to 0.
     scale: if ceiling > 1.0 { headroom } else { 1.0 },
+    precision,
     prices: List.filled(columns, Cost {}),
     routes: List.filled(columns, none),
   }
@@ -158,6 +208,9 @@ fn solve_below(ceiling: F64, options: [List<Option>], columns: Size, goal: Goal)
   for row in 0..options.size {
     // The prices always show why no more of the rows so far could be paired.
     invariant if search.wants_most() { is_settled(row, options, matching, search.prices) }
+
+    // In most frames, most rows have kept their pairings and so have no options.
+    if options[row].is_empty() { continue }
 
     search.run(row, options, matching)
     spec finished = search
@@ -170,14 +223,44 @@ fn solve_below(ceiling: F64, options: [List<Option>], columns: Size, goal: Goal)
     settled_is_largest(options, matching, search.prices)
   }
 
-  matching
+  (matching, search)
+}
+
+// Whether the prices show that the matching's total is within the tolerance of the least. Whatever
+// they are, no rival can save more than each row would by taking its best choice at those prices,
+// and each column with a positive price would by going unused. Only rounding leaves any to save.
+fn Search.is_near_least(self, options: [List<Option>], matching: Matching) -> Bool {
+  var total = 0.0, saving = 0.0
+  for row, row_options in options {
+    var held = @penalty, best = @penalty
+    for option in row_options {
+      net = @net_cost(option.column, option.cost)
+      if net.is_below(best) { best = net }
+      if matching.column_of[row] == option.column {
+        held = net
+        total += option.cost * @scale
+      }
+    }
+
+    // The net costs are rounded too, which can hide a saving.
+    saving += held.amount - best.amount + held.amount.abs() * F64.epsilon()
+  }
+
+  for price in @prices {
+    if price.left_out == 0 { saving += max(price.amount, 0.0) }
+  }
+
+  saving / tolerance <= total
 }
 
 // The largest size of any cost, whatever its sign.
 fn largest_cost(options: [List<Option>]) -> F64 {
   var largest = 0.0
   for row_options in options {
-    for option in row_options { largest = max(largest, option.cost.abs()) }
+    for option in row_options {
+      // This is quicker than `max`, which has to allow for NaN.
+      if option.cost.abs() > largest { largest = option.cost.abs() }
+    }
   }
 
   largest
@@ -239,8 +322,8 @@ fn Search.run(edit self, new_row: Size, options: [List<Option>], matching: Match
     // The row that holds this column has to go without, or move to another.
     holder = matching.row_of[queued.column] else panic("only held columns are queued")
     held_cost = @net_cost(queued.column, cost_of(options[holder], queued.column))
-    so_far = route.cost.minus(held_cost)
-    @try_ending(so_far.plus(@penalty), route.last_move)
+    so_far = route.cost.minus(held_cost, @precision)
+    @try_ending(so_far.plus(@penalty, @precision), route.last_move)
 
     // The holder is the only row that can now move and hasn't been tried.
     prove if @wants_most() {
@@ -273,7 +356,7 @@ fn Search.update_prices(edit self) {
 
     route = @route_to(column)
     if route.is_final {
-      @prices[column] = @prices[column].plus(route.cost.minus(@best_cost))
+      @prices[column] = @prices[column].plus(route.cost.minus(@best_cost, @precision), @precision)
     }
   }
 }
@@ -329,7 +412,7 @@ fn Search.try_options(
   claim if @wants_most() and is_confined(options[row], @prices) { @finds_nothing_open(old self) }
 
   for index, option in options[row] {
-    cost = so_far.plus(@net_cost(option.column, option.cost))
+    cost = so_far.plus(@net_cost(option.column, option.cost), @precision)
     if not cost.is_below(@best_cost) { continue }
 
     move = Move { row, option: index }
@@ -378,7 +461,7 @@ fn Search.route_to(self, column: Size) -> Route {
 
 fn Search.net_cost(self, column: Size, cost: F64) -> Cost {
   capped = if cost < @ceiling { cost } else { @ceiling }
-  Cost { amount: capped * @scale }.minus(@prices[column])
+  Cost { amount: capped * @scale }.minus(@prices[column], @precision)
 }
 
 pub spec fn offers(row_options: [Option], column: Int) -> Bool {

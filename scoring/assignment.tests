@@ -176,6 +176,65 @@ test "the allowance holds for 100,000 copies too" {
   expect_least_in_all(each(0, 2), 100_000, each(LargeCost.all))
 }
 
+test "dropped pairs whose total overflows don't hide the near ties of a huge rest" {
+  (columns, top) = (20_000, F64.max_value())
+  best = top / each(29.0, 30.0, 31.0) / F64(columns)
+  near = best + top * 2.0.powi(-55)
+
+  // Each column is wanted first at `near` and last at `best`. The dropped rows come in between, and
+  // have columns of their own. The first would rather have any of the others.
+  var options = List.filled_by(columns, column => List.filled(1, Option { column, cost: near }))
+  options.push(List.filled_by(columns + 1, column => {
+    Option { column, cost: if column == columns { top } else { 0.0 } }
+  }))
+
+  for column in columns + 1..columns + 100 { options.push([Option { column, cost: top }]) }
+  for column in 0..columns { options.push([Option { column, cost: best }]) }
+
+  is_dropped = List.filled_by(options.size, row => columns <= row < columns + 100)
+  matching = solve_for_rest(options, columns + 100, is_dropped)
+  kept_near = matching.column_of[..columns].count(partner => partner is not none)
+  expect F64(kept_near) * (near - best) <= best * F64(columns) * 1e-11
+}
+
+test "doubled precision finds the least total beside a cost that hides it from one float" (
+  seed: u64,
+) {
+  (rows, columns) = each((20, 20), (12, 20), (20, 12))
+  costs = random_table(seed, rows, columns, 1000)
+  exact = solve(options_of(costs), columns, :most_pairs)
+
+  // A first row has a huge cost for every column, and ends up in one that no other row can have.
+  huge = 2.0.powi(80)
+  with_huge = [List.filled(columns + 1, some(huge))] + costs.map(row => row + [none])
+  (found, _) = solve_below(huge, :doubled, options_of(with_huge), columns + 1, :most_pairs)
+  expect found.size == exact.size + 1
+
+  var total = 0.0
+  for row, partner in found.column_of[1..] {
+    if partner is some(column) { total += costs[row][column] else panic("not allowed") }
+  }
+
+  expect total == total_cost(costs, exact)
+}
+
+test "costs that merely round aren't solved again, and a dearer matching is noticed" (seed: u64) {
+  var rng = random.new(seed)
+  (rows, columns) = each((20, 20), (12, 20), (20, 12))
+  options = options_of(List.filled_by(rows, _ => List.filled_by(columns, _ => some(rng.float()))))
+  (best, search) = solve_below(1.0, :plain, options, columns, :most_pairs)
+  expect search.is_near_least(options, best)
+
+  // Two columns that have rows exchange them.
+  held = best.column_of.filter_map(partner => partner)
+  var dearer = copy best
+  for (from, to) in [(held[0], held[1]), (held[1], held[0])] {
+    dearer.pair(best.row_of[from] else panic("it's held"), to)
+  }
+
+  expect not search.is_near_least(options, dearer)
+}
+
 test "with any number of pairs, it agrees with trying every matching" (
   seed: u64,
   rows: Side,
