@@ -2,7 +2,6 @@
 // (Jonker and Volgenant). Each row's search only visits the rows that compete with it, so objects
 // that are far apart cost nothing. The graph library's solvers take whole-number costs, which would
 // round distances.
-import hint
 import ./matching { Matching, paired_rows }
 
 part proofs/search, proofs/counting
@@ -54,7 +53,6 @@ inline fn Cost.minus(self, other: Cost, precision: Precision) -> Cost {
 inline fn Cost.add_amount(self, amount: F64, remainder: F64, precision: Precision) -> (F64, F64) {
   if precision is :plain { return (@amount + amount, 0.0) }
 
-  hint.cold_path()
   (sum, rounded_off) = exact_sum(@amount, amount)
   exact_sum(sum, rounded_off + (@remainder + remainder))
 }
