@@ -200,7 +200,7 @@ Your distance function is called for every reference with every report. After th
 | The same, but the reports are scattered over the next square along | 3 to 5 s |
 | The same, but reference i is (i + 1000 - j)² from report j | 10 to 18 s |
 
-The last is the slowest that we've found, and not a bound. There's no plan to make such frames faster. If some distance within the limit is over a thousand times the total that was found, those objects are assigned again, so that its rounding can't hide the small ones. The same goes for a frame whose new excuses total over 32 times the distance of its new matches. Otherwise a marked object costs about what any other does. Each answer is also checked for what rounding may have added to its total, and if that could be too much, the objects are assigned again with twice the digits, which takes a little longer than the first time did.
+The last is the slowest that we've found, and not a bound. That's accepted as fast enough. If some distance within the limit is over a thousand times the total that was found, those objects are assigned again, so that its rounding can't hide the small ones. The same goes for a frame whose new excuses total over 32 times the distance of its new matches. Otherwise a marked object costs about what any other does. Each answer is also checked for what rounding may have added to its total, and if that could be too much, the objects are assigned again with twice the digits, which takes a little longer than the first time did.
 
 `pair_tracks()` uses the same solver, on the tracks that were ever within the limit of each other. A few objects that meet most of the others, such as one that's stuck beside a belt, don't slow it down, whether they're references or reports. Its time then grows about in step with the tracks, and 200,000 take under 0.1 s.
 
