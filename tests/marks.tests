@@ -1,11 +1,11 @@
 // `(a@0)` is an ignored reference, and `[1@0]` is an optional report.
 import idtrack { FrameError, InvalidDistance, Scorer, Scores, TrackPair }
 import random
-import ./helpers { LineScorer, add_marked, apart, marked_story, scored_with_marks, told }
+import ./helpers { LineScorer, add, apart, scored, story, told }
 
 test "an ignored reference excuses one report, and has no duplicate" {
   var scorer = LineScorer.new(1.0)
-  expect told(add_marked(edit scorer, "a@0 (b@5) (c@9) | 1@0 2@5.5 3@4.75"))
+  expect told(add(edit scorer, "a@0 (b@5) (c@9) | 1@0 2@5.5 3@4.75"))
     == "a matches 1, 2 is a phantom, b excuses 3"
 
   expect scorer.timeline().map(event => "{event}") == ["frame 0: 2 is a phantom"]
@@ -22,9 +22,9 @@ test "an ignored reference excuses one report, and has no duplicate" {
 }
 
 test "a pairing keeps its report from a closer newcomer, whichever is ignored" {
-  var scorer = scored_with_marks(["a@0 | 1@0"])
-  expect told(add_marked(edit scorer, "(a@0) b@0.75 | 1@0.75")) == "b is missed, a excuses 1"
-  expect told(add_marked(edit scorer, "a@0 (c@0.75) | 1@0.75")) == "a matches 1"
+  var scorer = scored(["a@0 | 1@0"])
+  expect told(add(edit scorer, "(a@0) b@0.75 | 1@0.75")) == "b is missed, a excuses 1"
+  expect told(add(edit scorer, "a@0 (c@0.75) | 1@0.75")) == "a matches 1"
 
   expect scorer.timeline().map(event => "{event}") == ["frame 1: b is missed"]
   expect scorer.pair_tracks().f1() == 0.8
@@ -44,19 +44,19 @@ test "a pairing keeps its report from a closer newcomer, whichever is ignored" {
 
 test "an ignored reference is assigned as an equal, and makes no pairing" {
   var scorer = LineScorer.new(1.0)
-  expect told(add_marked(edit scorer, "a@0 (b@1.25) | 1@0.5 2@-0.75")) == "a matches 2, b excuses 1"
+  expect told(add(edit scorer, "a@0 (b@1.25) | 1@0.5 2@-0.75")) == "a matches 2, b excuses 1"
   expect not scorer.is_paired("b", 1)
-  expect told(add_marked(edit scorer, "(b@5) c@5.75 | 1@5.5")) == "c matches 1"
-  expect told(add_marked(edit scorer, "d@9 (e@10) | 3@9.75")) == "d is missed, e excuses 3"
+  expect told(add(edit scorer, "(b@5) c@5.75 | 1@5.5")) == "c matches 1"
+  expect told(add(edit scorer, "d@9 (e@10) | 3@9.75")) == "d is missed, e excuses 3"
   expect scorer.scores().phantoms == 0
 }
 
 test "a swap while two are ignored is charged when they next match" {
-  var scorer = scored_with_marks(["a@0 b@5 | 1@0 2@5"])
-  expect told(add_marked(edit scorer, "(a@2) (b@4) | 2@2 1@4")) == "a excuses 2, b excuses 1"
+  var scorer = scored(["a@0 b@5 | 1@0 2@5"])
+  expect told(add(edit scorer, "(a@2) (b@4) | 2@2 1@4")) == "a excuses 2, b excuses 1"
   expect scorer.is_paired("a", 1) and scorer.is_paired("b", 2)
 
-  add_marked(edit scorer, "a@0 b@5 | 2@0 1@5")
+  add(edit scorer, "a@0 b@5 | 2@0 1@5", :add_marked_frame)
   expect scorer.timeline().map(event => "{event}") == [
     "frame 2: a switches from 1 to 2",
     "frame 2: b switches from 2 to 1",
@@ -69,23 +69,23 @@ test "a swap while two are ignored is charged when they next match" {
 
 test "a frame in which a reference is ignored divides its gap, and isn't where it's found again" {
   frames = ["a@0 | 1@0", "a@0 |", "(a@0) | 1@0", "a@0 |", "a@0 | 1@0"]
-  expect marked_story(frames)
+  expect story(frames)
     == ["frame 1: a is missed", "frame 3: a is missed", "frame 4: a is found again"]
 
-  scores = scored_with_marks(frames).scores()
+  scores = scored(frames).scores()
   expect scores.misses == 2 and scores.breaks == 1
 }
 
 test "a tie with an ignored reference goes by the order of the list" {
   var scorer = LineScorer.new(1.0)
-  expect told(add_marked(edit scorer, "(b@0) a@0 | 1@0")) == "a is missed, b excuses 1"
-  expect told(add_marked(edit scorer, "a@0 (b@0) | 1@0")) == "a matches 1"
+  expect told(add(edit scorer, "(b@0) a@0 | 1@0")) == "a is missed, b excuses 1"
+  expect told(add(edit scorer, "a@0 (b@0) | 1@0")) == "a matches 1"
 }
 
 test "a reference hasn't appeared until it's scored" {
   frames = ["(b@5) | 2@5", "a@0 b@5 | 1@0 2@5", "a@0 b@5 | 2@0 1@5"]
-  expect marked_story(frames).last() == "frame 2: a and b have swapped"
-  expect scored_with_marks(frames).pair_tracks().pairs.map(pair => pair.reference) == ["a", "b"]
+  expect story(frames).last() == "frame 2: a and b have swapped"
+  expect scored(frames).pair_tracks().pairs.map(pair => pair.reference) == ["a", "b"]
 }
 
 test "a mark for an id that isn't listed, or a second mark, does nothing" {
@@ -98,7 +98,7 @@ test "a mark for an id that isn't listed, or a second mark, does nothing" {
 
 test "an optional report is a match if it's assigned, and is otherwise excused" {
   var scorer = LineScorer.new(1.0)
-  expect told(add_marked(edit scorer, "a@0 | [1@0] [2@0.5] [3@7] 4@9"))
+  expect told(add(edit scorer, "a@0 | [1@0] [2@0.5] [3@7] 4@9"))
     == "a matches 1, 4 is a phantom, nothing excuses 2, nothing excuses 3"
 
   expect scorer.scores() == Scores {
@@ -116,7 +116,7 @@ test "an optional report is a match if it's assigned, and is otherwise excused" 
 
 test "an excused report shares no frame with a track" {
   spare = "a@0 | 1@0 [2@0.5]"
-  scorer = scored_with_marks(["a@0 | 1@0", spare, spare, spare, "a@0 | 2@0", "a@0 | 2@0"])
+  scorer = scored(["a@0 | 1@0", spare, spare, spare, "a@0 | 2@0", "a@0 | 2@0"])
   scores = scorer.scores()
   expect scores.references == 6 and scores.reports == 6
   expect scores.excused == 3 and scores.switches == 1
@@ -128,29 +128,32 @@ test "an excused report shares no frame with a track" {
 
 test "a tie with an optional report goes by the order of the list" {
   var first = LineScorer.new(1.0), second = LineScorer.new(1.0)
-  expect told(add_marked(edit first, "a@0 | [2@0] 1@0")) == "a matches 2, 1 is a phantom"
-  expect told(add_marked(edit second, "a@0 | 1@0 [2@0]")) == "a matches 1, nothing excuses 2"
+  expect told(add(edit first, "a@0 | [2@0] 1@0")) == "a matches 2, 1 is a phantom"
+  expect told(add(edit second, "a@0 | 1@0 [2@0]")) == "a matches 1, nothing excuses 2"
 }
 
 test "the excused are in the order of the reports, whatever excused them" {
   var scorer = LineScorer.new(1.0)
-  expect told(add_marked(edit scorer, "(a@0) (b@5) | 3@5 [2@9] [1@0]"))
+  expect told(add(edit scorer, "(a@0) (b@5) | 3@5 [2@9] [1@0]"))
     == "b excuses 3, nothing excuses 2, a excuses 1"
 }
 
 test "marked objects are refused like any others, by their places in the lists" {
   var scorer = LineScorer.new(1.0)
-  expect add_marked(edit scorer, "a@0 (a@5) | 1@0") fails FrameError.repeated_reference(1)
-  expect add_marked(edit scorer, "a@0 | 1@0 [1@5]") fails FrameError.repeated_report(1)
-  expect add_marked(edit scorer, "a@0 (b@NaN) | 1@0") fails FrameError.invalid_distance(
-    InvalidDistance { reference: 1, report: 0, .. }
-  )
-  expect add_marked(edit scorer, "(a@0) | 1@0 [2@0] [3@NaN]") fails FrameError.invalid_distance(
+  expect add(edit scorer, "a@0 (a@5) | 1@0") fails FrameError.repeated_reference(1)
+  expect add(edit scorer, "a@0 | 1@0 [1@5]") fails FrameError.repeated_report(1)
+  expect add(edit scorer, "a@0 (b@NaN) | 1@0") fails FrameError.invalid_distance(InvalidDistance {
+    reference: 1,
+    report: 0,
+    ..,
+  })
+
+  expect add(edit scorer, "(a@0) | 1@0 [2@0] [3@NaN]") fails FrameError.invalid_distance(
     InvalidDistance { reference: 0, report: 2, .. }
   )
   expect scorer.scores() == Scores {}
 
-  expect told(add_marked(edit scorer, "(a@0) | [1@0]")) == "a excuses 1"
+  expect told(add(edit scorer, "(a@0) | [1@0]")) == "a excuses 1"
   expect scorer.scores() == Scores { frames: 1, ignored: 1, excused: 1 }
   expect scorer.scores().accuracy() is none and scorer.pair_tracks().f1() is none
 }

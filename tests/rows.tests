@@ -1,5 +1,5 @@
 import idtrack { FrameError, Grade }
-import ./helpers { LineScorer, add, add_marked, scored, scored_with_marks }
+import ./helpers { LineScorer, add, scored }
 
 // Each row as its id, frames, matches, misses, switches, breaks and grade.
 fn rows(scorer: LineScorer) -> List<Text> {
@@ -72,7 +72,7 @@ test "a row counts the misses before the first match, which are no break" {
 test "a frame that's refused adds no row, and changes none" {
   var scorer = scored(["a@0 | 1@0"])
   expect add(edit scorer, "a@0 b@5 | 1@0 1@5") fails FrameError.repeated_report(1)
-  expect add_marked(edit scorer, "a@0 b@5 (c@9) | 1@0 1@5") fails FrameError.repeated_report(1)
+  expect add(edit scorer, "a@0 b@5 (c@9) | 1@0 1@5") fails FrameError.repeated_report(1)
   expect rows(scorer) == ["a: 1 1 0 0 0 mostly tracked"]
   expect grades(scorer) == (1, 0, 0)
 }
@@ -94,16 +94,16 @@ test "the grades change at exactly 1/5 and 4/5 of many frames" {
 }
 
 test "a frame that ignores a reference isn't held against it, or in its favor" {
-  scorer = scored_with_marks(["a@0 b@5 | 1@0", "(a@0) (b@5) | 2@5"])
+  scorer = scored(["a@0 b@5 | 1@0", "(a@0) (b@5) | 2@5"])
   expect rows(scorer) == ["a: 1 1 0 0 0 mostly tracked", "b: 1 0 1 0 0 mostly lost"]
   expect grades(scorer) == (1, 0, 1)
 }
 
 test "a reference has no row, or place among them, until a frame doesn't ignore it" {
-  var scorer = scored_with_marks(["(b@5) (c@9) | 2@5"])
+  var scorer = scored(["(b@5) (c@9) | 2@5"])
   expect scorer.rows().is_empty() and grades(scorer) == (0, 0, 0)
 
-  add_marked(edit scorer, "a@0 b@5 (c@9) | [1@0]")
+  add(edit scorer, "a@0 b@5 (c@9) | [1@0]")
   expect rows(scorer) == ["a: 1 1 0 0 0 mostly tracked", "b: 1 0 1 0 0 mostly lost"]
   expect grades(scorer) == (1, 0, 1)
 }
@@ -127,7 +127,7 @@ test "after every frame, the rows add up to the scores" (frames: List<[Sighting;
       }
     }
 
-    add_marked(edit scorer, "{references} | {reports}")
+    add(edit scorer, "{references} | {reports}", :add_marked_frame)
     all = scorer.rows()
     scores = scorer.scores()
     expect all.sum(row => Int(row.frames)) == scores.references

@@ -1,4 +1,4 @@
-import ./helpers { marked_story, scored, scored_with_marks, story }
+import ./helpers { scored, story }
 
 const start = "a@0 b@5 | 1@0 2@5"
 const swapped = "a@0 b@5 | 2@0 1@5"
@@ -96,9 +96,9 @@ test "it isn't a swap if the taker gets the report back from a third reference" 
 test "an excuse, a phantom or the taker's own match of a report doesn't stop a swap" {
   (between, switches) = each(("a@0 (c@9) | 2@0 1@9", 2), ("a@0 | 2@0 1@9", 2), ("a@0 | 1@0", 4))
   frames = [start, "a@0 | 2@0", between, swapped]
-  expect marked_story(frames).filter(line => line.ends_with("swapped"))
+  expect story(frames).filter(line => line.ends_with("swapped"))
     == ["frame 3: a and b have swapped"]
 
-  scores = scored_with_marks(frames).scores()
+  scores = scored(frames).scores()
   expect scores.switches == switches and scores.swaps == 1
 }
