@@ -1,85 +1,10 @@
 // Compares the scorer with a slow reading of the rules, on small and crowded sequences. Ties leave
 // a choice of matches, so the model judges each frame's matches, and then works out all the rest
 // from the log of them.
-import idtrack {
-  Event, EventKind, Excuse, FrameResult, Grade, MarkedFrameResult, Match, ReferenceRow, Scorer,
-  Scores,
-}
-import random
+import idtrack { Event, EventKind, Excuse, Grade, ReferenceRow, Scorer, Scores }
 import ./helpers { apart }
-
-type Objects = List<(Int, F64)>
-type Pair = (Int, Int)
-
-data Shot {
-  references: Objects,
-  reports: Objects,
-  ignored: List<Int> = [],
-  optional: List<Int> = [],
-}
-
-const limit = 1.0
-const reference_ids: List<Int> = [0, 1, 2]
-const report_ids: List<Int> = [10, 11, 12, 13]
-
-// The places are few and exact, so that there are many ties, and distances right at the limit.
-fn random_shots(seed: u64) -> List<Shot> {
-  var rng = random.new(seed)
-  places = 3 + rng.below(10)
-  List.filled_by(20, _ => Shot {
-    references: random_objects(edit rng, reference_ids, places),
-    reports: random_objects(edit rng, report_ids, places),
-  })
-}
-
-fn random_objects(edit rng: random.Rng, ids: [Int], places: Int) -> Objects {
-  var objects = ids.filter(_ => rng.below(5) > 0).map(id => (id, F64(rng.below(places)) / 2.0))
-  rng.shuffle(edit objects)
-  objects
-}
-
-// Each reference has a place of its own, and is often hidden. The reports are dealt to those places
-// afresh in each frame, so that exchanges overlap, and no distances tie.
-fn tangled_shots(seed: u64, frames: Size) -> List<Shot> {
-  var rng = random.new(seed)
-  objects = 3 + rng.below(2)
-  List.filled_by(frames, _ => {
-    var references = List.filled_by(objects, id => (id, F64(id) * 5.0))
-    var dealt = copy report_ids[..objects]
-    rng.shuffle(edit references)
-    rng.shuffle(edit dealt)
-    references.truncate(1 + rng.below(objects))
-    Shot { references, reports: references.map(((id, place)) => (dealt[id], place)) }
-  })
-}
-
-// Marks about a third of the ids in each frame, whether or not they're listed there.
-fn with_marks(shots: [Shot], seed: u64) -> List<Shot> {
-  var rng = random.new(~seed)
-  shots.map(shot => Shot {
-    ..shot,
-    ignored: [0, 1, 2, 3].filter(_ => rng.below(3) == 0),
-    optional: report_ids.filter(_ => rng.below(3) == 0),
-  })
-}
-
-fn Shot.add_to(self, edit scorer: Scorer<Int, Int>) -> ignorable MarkedFrameResult<Int, Int> {
-  scorer.add_marked_frame(@references, @reports, apart, ignored: @ignored, optional: @optional)
-}
-
-// The frame as if the ignored references and these reports hadn't been listed.
-fn Shot.without(self, excused: [Excuse<Int, Int>]) -> Shot {
-  Shot {
-    references: @references.filter(object => not @ignored.has(object.0)),
-    reports: @reports.filter(object => excused.all(excuse => excuse.report != object.0)),
-  }
-}
-
-// The matches and the excuses by a reference, in the order of the references.
-fn Shot.assigned(self, frame: MarkedFrameResult<Int, Int>) -> List<Pair> {
-  matched = frame.matches.map(found => (found.reference, found.report))
-  taken = frame.excused.filter_map(excuse => excuse.reference.map(id => (id, excuse.report)))
-  (matched + taken).sorted_by(pair => @references.find_where(object => object.0 == pair.0) else -1)
+import ./shots {
+  Pair, Shot, limit, pairs_of, random_shots, reference_ids, report_ids, tangled_shots, with_marks,
 }
 
 fn Shot.excuses(self, assigned: [Pair]) -> List<Excuse<Int, Int>> {
@@ -252,10 +177,6 @@ fn model_grade(coverage: F64) -> Grade {
   }
 }
 
-fn pairs_of(frame: FrameResult<Int, Int>) -> List<Pair> {
-  frame.matches.map(found => (found.reference, found.report))
-}
-
 test "the matches, timeline and scores agree with the model" (seed: u64) {
   expect_model_agrees(random_shots(seed))
 }
@@ -368,26 +289,6 @@ fn share(part: Int, whole: Int) -> F64? {
   if whole > 0 { F64(part) / F64(whole) } else { none }
 }
 
-test "no reference is in two swaps in one frame" (seed: u64) {
-  var scorer = Scorer<Int, Int>.new(limit)
-  for shot in tangled_shots(seed, 500) { shot.add_to(edit scorer) }
-
-  var swappers = Set<(Size, Int)>()
-  for event in scorer.timeline() {
-    :swap(first, second) = event.kind else continue
-    expect swappers.add((event.first_frame, first)) and swappers.add((event.first_frame, second))
-  }
-}
-
-test "where no distances tie, the order of a frame's lists changes no score" (seed: u64) {
-  var plain = Scorer<Int, Int>.new(limit), reversed = Scorer<Int, Int>.new(limit)
-  for shot in tangled_shots(seed, 500) {
-    plain.add_frame(shot.references, shot.reports, apart)
-    reversed.add_frame(shot.references.reversed(), shot.reports.reversed(), apart)
-    expect reversed.scores() == plain.scores()
-  }
-}
-
 test "no pairing of whole tracks shares more frames" (seed: u64) {
   shots = random_shots(seed)[..each(2, 20)].list()
   var scorer = Scorer<Int, Int>.new(limit)
@@ -413,183 +314,3 @@ test "no pairing of whole tracks shares more frames" (seed: u64) {
 }
 
 fn shared(shots: [Shot], pair: Pair) -> Int { shots.count(shot => shot.reach(pair) is not none) }
-
-test "renaming the reports changes nothing but the names" (seed: u64) {
-  var rng = random.new(seed), names = report_ids
-  rng.shuffle(edit names)
-
-  var plain = Scorer<Int, Int>.new(limit), renamed = Scorer<Int, Text>.new(limit)
-  for shot in random_shots(seed) {
-    reports = shot.reports.map(((id, place)) => ("#{names[id - 10]}", place))
-    expected = plain.add_frame(shot.references, shot.reports, apart).matches
-    found = renamed.add_frame(shot.references, reports, apart).matches
-    expect found.map(each => (each.reference, each.report))
-      == expected.map(each => (each.reference, "#{names[each.report - 10]}"))
-  }
-
-  expect renamed.scores() == plain.scores()
-  expect renamed.rows() == plain.rows()
-  expect renamed.pair_tracks().pairs.map(pair => (pair.reference, pair.report))
-    == plain.pair_tracks().pairs.map(pair => (pair.reference, "#{names[pair.report - 10]}"))
-}
-
-test "renaming the reports changes nothing but the names when objects are marked" (seed: u64) {
-  var rng = random.new(seed), names = report_ids
-  rng.shuffle(edit names)
-
-  var plain = Scorer<Int, Int>.new(limit), renamed = Scorer<Int, Int>.new(limit)
-  for shot in with_marks(random_shots(seed), seed) {
-    expected = shot.add_to(edit plain)
-    found = Shot {
-      ..shot,
-      reports: shot.reports.map(((id, place)) => (names[id - 10], place)),
-      optional: shot.optional.map(id => names[id - 10]),
-    }.add_to(edit renamed)
-
-    expect found == MarkedFrameResult<Int, Int> {
-      matches: expected.matches.map(each => Match { ..each, report: names[each.report - 10] }),
-      misses: expected.misses,
-      phantoms: expected.phantoms.map(id => names[id - 10]),
-      excused: expected.excused.map(each => Excuse { ..each, report: names[each.report - 10] }),
-    }
-  }
-
-  expect renamed.scores() == plain.scores()
-  expect renamed.rows() == plain.rows()
-  expect renamed.pair_tracks().pairs.map(pair => (pair.reference, pair.report))
-    == plain.pair_tracks().pairs.map(pair => (pair.reference, names[pair.report - 10]))
-}
-
-test "marks don't change how a frame is assigned, even in a tie" (seed: u64) {
-  var scorer = Scorer<Int, Int>.new(limit)
-  for shot in with_marks(random_shots(seed), seed) {
-    var unmarked = copy scorer
-    expect shot.assigned(shot.add_to(edit scorer))
-      == pairs_of(unmarked.add_frame(shot.references, shot.reports, apart))
-  }
-}
-
-test "a frame with no marks is scored alike by either call" (seed: u64) {
-  var rng = random.new(seed)
-  var plain = Scorer<Int, Int>.new(limit), mixed = Scorer<Int, Int>.new(limit)
-  for shot in random_shots(seed) {
-    plain.add_frame(shot.references, shot.reports, apart)
-    if rng.below(2) == 0 {
-      mixed.add_frame(shot.references, shot.reports, apart)
-    } else {
-      expect shot.add_to(edit mixed).excused.is_empty()
-    }
-  }
-
-  expect_same_answers(mixed, plain)
-}
-
-// Sums of these don't tie as those of `apart` do, so long as no two objects are in one place.
-fn squared_apart(a: F64, b: F64) -> F64 { (a - b) * (a - b) }
-
-fn jiggled(objects: Objects, edit rng: random.Rng) -> Objects {
-  objects.map(((id, place)) => (id, place + rng.float()))
-}
-
-test "where nothing ties, the answers are those without the ignored and the excused" (seed: u64) {
-  var rng = random.new(seed)
-  var marked = Scorer<Int, Int>.new(limit), plain = Scorer<Int, Int>.new(limit)
-  for drawn in with_marks(random_shots(seed), seed) {
-    shot = Shot {
-      ..drawn,
-      references: jiggled(drawn.references, edit rng),
-      reports: jiggled(drawn.reports, edit rng),
-    }
-
-    frame = marked.add_marked_frame(
-      shot.references, shot.reports, squared_apart, shot.ignored, shot.optional,
-    )
-    left = shot.without(frame.excused)
-    expect plain.add_frame(left.references, left.reports, squared_apart).matches == frame.matches
-  }
-
-  expect_same_answers(marked, plain)
-}
-
-// Compares all but the counts of what `marked` left out.
-fn expect_same_answers(marked: Scorer<Int, Int>, plain: Scorer<Int, Int>) {
-  expect Scores { ..marked.scores(), ignored: 0, excused: 0 } == plain.scores()
-  expect marked.rows() == plain.rows()
-  expect marked.timeline() == plain.timeline()
-  expect marked.pair_tracks() == plain.pair_tracks()
-}
-
-test "renaming the references changes nothing but the names" (seed: u64) {
-  var plain = Scorer<Int, Int>.new(limit), renamed = Scorer<Int, Int>.new(limit)
-  for shot in random_shots(seed) {
-    references = shot.references.map(((id, place)) => (2 - id, place))
-    expected = pairs_of(plain.add_frame(shot.references, shot.reports, apart))
-    found = pairs_of(renamed.add_frame(references, shot.reports, apart))
-    expect found == expected.map(((reference, report)) => (2 - reference, report))
-  }
-
-  expect renamed.scores() == plain.scores()
-  expect renamed.rows()
-    == plain.rows().map(row => ReferenceRow { ..row, reference: 2 - row.reference })
-  expect renamed.pair_tracks().pairs.map(pair => (pair.reference, pair.report))
-    == plain.pair_tracks().pairs.map(pair => (2 - pair.reference, pair.report))
-}
-
-data OffTheLine {}
-
-fn apart_on_the_line(a: F64, b: F64) -> F64 {
-  if b < 0.0 { fail OffTheLine {} }
-  apart(a, b)
-}
-
-test "frames whose distance function fails leave no trace" (seed: u64) {
-  var plain = Scorer<Int, Int>.new(limit), troubled = Scorer<Int, Int>.new(limit)
-  others = random_shots(seed +% 1)
-  for index, shot in random_shots(seed) {
-    // The failure comes last in its row, after some distances have been measured.
-    expect troubled.add_frame(
-      others[index].references + [(7, 0.0)],
-      others[index].reports + [(17, -1.0)],
-      apart_on_the_line,
-    ) fails OffTheLine {}
-
-    expect troubled.add_frame(shot.references, shot.reports, apart_on_the_line)
-      == plain.add_frame(shot.references, shot.reports, apart)
-  }
-
-  expect troubled.scores() == plain.scores()
-  expect troubled.rows() == plain.rows()
-  expect troubled.timeline() == plain.timeline()
-  expect troubled.pair_tracks() == plain.pair_tracks()
-}
-
-test "marked frames whose distance function fails leave no trace" (seed: u64) {
-  var plain = Scorer<Int, Int>.new(limit), troubled = Scorer<Int, Int>.new(limit)
-  others = random_shots(seed +% 1)
-  for index, shot in with_marks(random_shots(seed), seed) {
-    expect troubled.add_marked_frame(
-      others[index].references + [(7, 0.0)],
-      others[index].reports + [(17, -1.0)],
-      apart_on_the_line,
-      ignored: [7],
-      optional: [17],
-    ) fails OffTheLine {}
-
-    expect shot.add_to(edit troubled) == shot.add_to(edit plain)
-  }
-
-  expect troubled.scores() == plain.scores()
-  expect troubled.rows() == plain.rows()
-  expect troubled.timeline() == plain.timeline()
-  expect troubled.pair_tracks() == plain.pair_tracks()
-}
-
-test "the references under other names get a perfect score" (seed: u64) {
-  var scorer = Scorer<Int, Int>.new(limit)
-  for shot in random_shots(seed) {
-    scorer.add_frame(shot.references, shot.references.map(((id, place)) => (2 - id, place)), apart)
-  }
-
-  expect scorer.timeline().is_empty()
-  expect scorer.scores().accuracy() == 1.0 and scorer.pair_tracks().f1() == 1.0
-}

@@ -1,4 +1,6 @@
+import idtrack { Scorer }
 import ./helpers { scored, story }
+import ./shots { limit, tangled_shots }
 
 const start = "a@0 b@5 | 1@0 2@5"
 const swapped = "a@0 b@5 | 2@0 1@5"
@@ -101,4 +103,15 @@ test "an excuse, a phantom or the taker's own match of a report doesn't stop a s
 
   scores = scored(frames).scores()
   expect scores.switches == switches and scores.swaps == 1
+}
+
+test "no reference is in two swaps in one frame" (seed: u64) {
+  var scorer = Scorer<Int, Int>.new(limit)
+  for shot in tangled_shots(seed, 500) { shot.add_to(edit scorer) }
+
+  var swappers = Set<(Size, Int)>()
+  for event in scorer.timeline() {
+    :swap(first, second) = event.kind else continue
+    expect swappers.add((event.first_frame, first)) and swappers.add((event.first_frame, second))
+  }
 }
