@@ -2,7 +2,7 @@
 // a choice of matches, so the model judges each frame's matches, and then works out all the rest
 // from the log of them.
 import idtrack { Event, EventKind, Excuse, Grade, ReferenceRow, Scorer, Scores }
-import ./helpers { apart }
+import ./helpers { Call, apart }
 import ./shots {
   Pair, Shot, limit, pairs_of, random_shots, reference_ids, report_ids, tangled_shots, with_marks,
 }
@@ -178,46 +178,33 @@ fn model_grade(coverage: F64) -> Grade {
 }
 
 test "the matches, timeline and scores agree with the model" (seed: u64) {
-  expect_model_agrees(random_shots(seed))
+  expect_model_agrees(random_shots(seed), :add_frame)
 }
 
 test "they agree with the model when exchanges overlap" (seed: u64) {
-  expect_model_agrees(tangled_shots(seed, 40))
+  expect_model_agrees(tangled_shots(seed, 40), :add_frame)
 }
 
 test "they agree with the model when objects are marked" (seed: u64) {
-  expect_model_agrees_on_marks(with_marks(random_shots(seed), seed))
+  expect_model_agrees(with_marks(random_shots(seed), seed), :add_marked_frame)
 }
 
 test "they agree with the model when exchanges overlap and objects are marked" (seed: u64) {
-  expect_model_agrees_on_marks(with_marks(tangled_shots(seed, 40), seed))
+  expect_model_agrees(with_marks(tangled_shots(seed, 40), seed), :add_marked_frame)
 }
 
-fn expect_model_agrees(shots: [Shot]) {
-  var scorer = Scorer<Int, Int>.new(limit), log = List<List<Pair>>()
-  for shot in shots {
-    frame = scorer.add_frame(shot.references, shot.reports, apart)
-    matched = pairs_of(frame)
-    expect_best_matches(shot, log, matched)
-    expect_unmatched(shot, matched, frame.misses, frame.phantoms)
-    log.push(matched)
-  }
-
-  expect_history(scorer, shots, log, ignored: 0, excused: 0)
-}
-
-fn expect_model_agrees_on_marks(shots: [Shot]) {
+fn expect_model_agrees(shots: [Shot], call: Call) {
   var scorer = Scorer<Int, Int>.new(limit), log = List<List<Pair>>(), scored = List<Shot>()
   var ignored = 0, excused = 0
   for shot in shots {
-    frame = shot.add_to(edit scorer)
+    frame = shot.add_to(edit scorer, call)
     assigned = shot.assigned(frame)
     expect_best_matches(shot, log, assigned)
     expect frame.excused == shot.excuses(assigned)
 
     left = shot.without(frame.excused)
     matched = assigned.filter(pair => not shot.ignored.has(pair.0))
-    expect frame.matches.map(found => (found.reference, found.report)) == matched
+    expect pairs_of(frame) == matched
     expect frame.matches.all(found => left.reach((found.reference, found.report)) == found.distance)
     expect_best_matches(left, log, matched)
     expect_unmatched(left, matched, frame.misses, frame.phantoms)

@@ -1,10 +1,8 @@
 // Gives one random sequence to two scorers in different ways, which mustn't change the answers.
-import idtrack { Scorer }
+import idtrack { Scorer, Scores }
 import random
-import ./helpers { apart }
-import ./shots {
-  Objects, Shot, expect_same_answers, limit, pairs_of, random_shots, tangled_shots, with_marks,
-}
+import ./helpers { Call, apart }
+import ./shots { Objects, Shot, limit, pairs_of, random_shots, tangled_shots, with_marks }
 
 test "where no distances tie, the order of a frame's lists changes no score" (seed: u64) {
   var plain = Scorer<Int, Int>.new(limit), reversed = Scorer<Int, Int>.new(limit)
@@ -19,8 +17,8 @@ test "marks don't change how a frame is assigned, even in a tie" (seed: u64) {
   var scorer = Scorer<Int, Int>.new(limit)
   for shot in with_marks(random_shots(seed), seed) {
     var unmarked = copy scorer
-    expect shot.assigned(shot.add_to(edit scorer))
-      == pairs_of(unmarked.add_frame(shot.references, shot.reports, apart))
+    expect shot.assigned(shot.add_to(edit scorer, :add_marked_frame))
+      == pairs_of(Call.add_frame.add(edit unmarked, shot.references, shot.reports, apart))
   }
 }
 
@@ -32,7 +30,7 @@ test "a frame with no marks is scored alike by either call" (seed: u64) {
     if rng.below(2) == 0 {
       mixed.add_frame(shot.references, shot.reports, apart)
     } else {
-      expect shot.add_to(edit mixed).excused.is_empty()
+      expect shot.add_to(edit mixed, :add_marked_frame).excused.is_empty()
     }
   }
 
@@ -64,4 +62,12 @@ test "where nothing ties, the answers are those without the ignored and the excu
   }
 
   expect_same_answers(marked, plain)
+}
+
+// Compares all but the counts of what `marked` left out.
+fn expect_same_answers(marked: Scorer<Int, Int>, plain: Scorer<Int, Int>) {
+  expect Scores { ..marked.scores(), ignored: 0, excused: 0 } == plain.scores()
+  expect marked.rows() == plain.rows()
+  expect marked.timeline() == plain.timeline()
+  expect marked.pair_tracks() == plain.pair_tracks()
 }

@@ -1,7 +1,7 @@
 // Draws small random sequences for the other tests. A shot is all that's given for one frame.
-import idtrack { Excuse, FrameResult, MarkedFrameResult, Scorer, Scores }
+import idtrack { Excuse, MarkedFrameResult, Scorer }
 import random
-import ./helpers { apart }
+import ./helpers { Call, apart }
 
 pub type Objects = List<(Int, F64)>
 pub type Pair = (Int, Int)
@@ -58,8 +58,18 @@ pub fn with_marks(shots: [Shot], seed: u64) -> List<Shot> {
   })
 }
 
-pub fn Shot.add_to(self, edit scorer: Scorer<Int, Int>) -> ignorable MarkedFrameResult<Int, Int> {
-  scorer.add_marked_frame(@references, @reports, apart, ignored: @ignored, optional: @optional)
+// Random shots that this call can take, so with marks for `add_marked_frame`.
+pub fn shots_for(call: Call, seed: u64) -> List<Shot> {
+  shots = random_shots(seed)
+  if call is :add_marked_frame { with_marks(shots, seed) } else { shots }
+}
+
+pub fn Shot.add_to(
+  self,
+  edit scorer: Scorer<Int, Int>,
+  call: Call,
+) -> ignorable MarkedFrameResult<Int, Int> {
+  call.add(edit scorer, @references, @reports, apart, @ignored, @optional)
 }
 
 // The frame as if the ignored references and these reports hadn't been listed.
@@ -72,19 +82,12 @@ pub fn Shot.without(self, excused: [Excuse<Int, Int>]) -> Shot {
 
 // The matches and the excuses by a reference, in the order of the references.
 pub fn Shot.assigned(self, frame: MarkedFrameResult<Int, Int>) -> List<Pair> {
-  matched = frame.matches.map(found => (found.reference, found.report))
   taken = frame.excused.filter_map(excuse => excuse.reference.map(id => (id, excuse.report)))
-  (matched + taken).sorted_by(pair => @references.find_where(object => object.0 == pair.0) else -1)
+  (pairs_of(frame) + taken).sorted_by(
+    pair => @references.find_where(object => object.0 == pair.0) else -1
+  )
 }
 
-pub fn pairs_of(frame: FrameResult<Int, Int>) -> List<Pair> {
+pub fn pairs_of(frame: MarkedFrameResult<Int, Int>) -> List<Pair> {
   frame.matches.map(found => (found.reference, found.report))
-}
-
-// Compares all but the counts of what `marked` left out.
-pub fn expect_same_answers(marked: Scorer<Int, Int>, plain: Scorer<Int, Int>) {
-  expect Scores { ..marked.scores(), ignored: 0, excused: 0 } == plain.scores()
-  expect marked.rows() == plain.rows()
-  expect marked.timeline() == plain.timeline()
-  expect marked.pair_tracks() == plain.pair_tracks()
 }

@@ -107,7 +107,7 @@ test "an excuse, a phantom or the taker's own match of a report doesn't stop a s
 
 test "no reference is in two swaps in one frame" (seed: u64) {
   var scorer = Scorer<Int, Int>.new(limit)
-  for shot in tangled_shots(seed, 500) { shot.add_to(edit scorer) }
+  for shot in tangled_shots(seed, 500) { shot.add_to(edit scorer, :add_marked_frame) }
 
   var swappers = Set<(Size, Int)>()
   for event in scorer.timeline() {
