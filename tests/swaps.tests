@@ -72,7 +72,7 @@ test "it's a swap even if the taker left the report and came back" {
   expect swaps([start, "a@0 | 2@0", "a@0 | 3@0", "a@0 | 2@0", "b@5 | 1@5"]) == 1
 }
 
-test "it isn't a swap if a third reference held one of the reports in between" {
+test "it isn't a swap if a third reference had already ended one of the two pairings" {
   scores = scored([start, each("c@9 | 1@9", "c@9 | 2@9"), swapped]).scores()
   expect scores.switches == 2 and scores.swaps == 0
 }
