@@ -4,7 +4,7 @@ import idtrack {
 }
 import json { Json }
 import random
-import ./helpers { apart, scored }
+import ./helpers { LineScorer, add, apart, scored }
 
 data Findings is Json { rows: List<ReferenceRow<Text>>, timeline: List<Event<Text, Int>> }
 
@@ -25,6 +25,27 @@ test "a caller's record of the rows and the timeline is written as JSON" {
     + `{"first_frame":2,"last_frame":2,"kind":{"swap":["a","b"]}}]}`
 
   expect json.encode(Findings { rows: scorer.rows(), timeline: scorer.timeline() }) == expected
+}
+
+data OneFrame is Json {
+  frame: MarkedFrameResult<Text, Int>,
+  tracks: TrackPairing<Text, Int>,
+  scores: Scores,
+}
+
+test "a caller's record of a frame, the whole tracks and the scores is written as JSON" {
+  var scorer = LineScorer.new(1.0)
+  frame = add(edit scorer, "a@0 (b@5) c@9 | 1@0.5 2@5 [3@20] 4@30")
+  expected = `{"frame":{"matches":[{"reference":"a","report":1,"distance":0.5}],`
+    + `"misses":["c"],"phantoms":[4],"excused":[{"report":2,"reference":"b"},{"report":3}]},`
+    + `"tracks":{"pairs":[{"reference":"a","report":1,"shared_frames":1}],`
+    + `"references":2,"reports":2},`
+    + `"scores":{"frames":1,"references":2,"reports":2,"matches":1,"misses":1,"phantoms":1,`
+    + `"duplicates":0,"switches":0,"swaps":0,"breaks":0,"total_distance":0.5,"ignored":1,`
+    + `"excused":2,"mostly_tracked":1,"partly_tracked":0,"mostly_lost":1}}`
+
+  record = OneFrame { frame, tracks: scorer.pair_tracks(), scores: scorer.scores() }
+  expect json.encode(record) == expected
 }
 
 test "the rows and the timeline can be written without a record around them" {

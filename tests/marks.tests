@@ -138,6 +138,29 @@ test "the excused are in the order of the reports, whatever excused them" {
     == "b excuses 3, nothing excuses 2, a excuses 1"
 }
 
+test "a phantom is a duplicate of the nearest reference that isn't ignored" {
+  frame = "a@0 (b@1) | 1@0 2@1 3@0.75"
+  var scorer = LineScorer.new(1.0)
+  expect told(add(edit scorer, frame)) == "a matches 1, 3 is a phantom, b excuses 2"
+  expect story([frame]) == ["frame 0: 3 is a duplicate of a"]
+}
+
+test "every pair is measured once, in order, whatever is paired or marked" {
+  var scorer = scored(["a@0 | 1@0"]), measured = List<(F64, F64)>()
+  scorer.add_marked_frame(
+    [("a", 0.0), ("b", 5.0)],
+    [(1, 0.0), (2, 9.0)],
+    (reference, report) => {
+      measured.push((reference, report))
+      apart(reference, report)
+    },
+    ignored: ["b"],
+    optional: [2],
+  )
+
+  expect measured == [(0.0, 0.0), (0.0, 9.0), (5.0, 0.0), (5.0, 9.0)]
+}
+
 test "marked objects are refused like any others, by their places in the lists" {
   var scorer = LineScorer.new(1.0)
   expect add(edit scorer, "a@0 (a@5) | 1@0") fails FrameError.repeated_reference(1)

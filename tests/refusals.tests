@@ -1,7 +1,31 @@
-// A frame that's refused changes nothing.
-import idtrack { MarkedFrameResult, Scorer }
-import ./helpers { Call, apart }
+// Either call refuses the same frames, and a frame that's refused changes nothing.
+import idtrack { FrameError, InvalidDistance, MarkedFrameResult, Scorer }
+import ./helpers { Call, LineScorer, add, apart }
 import ./shots { Shot, limit, random_shots, shots_for }
+
+fn expect_first_faults(edit scorer: LineScorer, call: Call) {
+  expect add(edit scorer, "a@NaN b@5 a@9 | 1@0 1@5", call) fails FrameError.repeated_reference(2)
+  expect add(edit scorer, "a@NaN b@5 | 1@0 1@5", call) fails FrameError.repeated_report(1)
+  expect add(edit scorer, "a@0 b@NaN | 1@0 2@NaN", call) fails FrameError.invalid_distance(
+    InvalidDistance { reference: 0, report: 1, .. }
+  )
+}
+
+test "a frame with several faults gets the same refusal from either call" {
+  var scorer = LineScorer.new(1.0)
+  expect_first_faults(edit scorer, each(Call.all))
+}
+
+test "a refused frame takes no number" {
+  call = each(Call.all)
+  var scorer = LineScorer.new(1.0)
+  add(edit scorer, "a@0 |", call)
+  expect_first_faults(edit scorer, call)
+  add(edit scorer, "a@0 |", call)
+
+  expect scorer.scores().frames == 2 and scorer.scores().misses == 2
+  expect scorer.timeline().map(event => "{event}") == ["frames 0-1: a is missed"]
+}
 
 data OffTheLine {}
 

@@ -1,5 +1,5 @@
 import idtrack { Scorer }
-import ./helpers { scored, story }
+import ./helpers { add, scored, story }
 import ./shots { limit, tangled_shots }
 
 const start = "a@0 b@5 | 1@0 2@5"
@@ -103,6 +103,28 @@ test "an excuse, a phantom or the taker's own match of a report doesn't stop a s
 
   scores = scored(frames).scores()
   expect scores.switches == switches and scores.swaps == 1
+}
+
+test "an optional report stops a swap if a third reference matches it, and not if it's excused" {
+  matched = scored([start, "a@0 | 2@0", "a@0 c@9 | 2@0 [1@9]", swapped]).scores()
+  expect matched.switches == 2 and matched.swaps == 0
+
+  excused = scored([start, "a@0 | 2@0", "a@0 | 2@0 [1@9]", swapped])
+  expect excused.scores().switches == 2 and excused.scores().swaps == 1
+  expect excused.timeline().map(event => "{event}").last() == "frame 3: a and b have swapped"
+}
+
+test "a scorer that's copied in the middle of an exchange shares nothing with its copy" {
+  var original = scored([start, "a@0 | 2@0"])
+  var copied = copy original
+  add(edit copied, "c@9 | 1@9")
+  add(edit original, swapped)
+  add(edit copied, swapped)
+
+  counts = [original.scores(), copied.scores()].map(
+    scores => (scores.frames, scores.switches, scores.swaps)
+  )
+  expect counts == [(3, 2, 1), (4, 2, 0)]
 }
 
 test "no reference is in two swaps in one frame" (seed: u64) {

@@ -36,6 +36,13 @@ test "frames are shared by being within the limit, even without a match" {
   expect best_pairs(["a@0 | 1@0", "a@0 | 1@0 2@1", "a@0 | 2@1", "a@0 | 2@1"]) == "a2:3"
 }
 
+test "a tie goes by where a reference first appears, which isn't where it's ignored" {
+  (first_frame, best, f1) = each(("b@5 |", "b1:1", 0.4), ("(b@5) |", "a1:1", 0.5))
+  frames = [first_frame, "a@0 | 1@0", "b@0 | 1@0"]
+  expect best_pairs(frames) == best
+  expect scored(frames).pair_tracks().f1() == f1
+}
+
 test "tracks that never meet aren't paired" {
   expect best_pairs(["a@0 | 1@9"]) == ""
   expect scored(["a@0 | 1@9"]).pair_tracks().f1() == 0.0
