@@ -8,13 +8,13 @@ pub module
 part marked, proofs/ids, proofs/marks, proofs/steps
 
 import json { Json }
-import ./scoring/assignment { Option, offers }
 import ./scoring/coverage
 import ./scoring/frame { Frame, is_near_any, number_tracks, peek_at_tracks, with_new_ids }
 import ./scoring/input
 import ./scoring/marks { Marks, Scored, flags, is_rising }
 import ./scoring/matching { Matching, paired_rows }
 import ./scoring/outcome
+import ./scoring/problem { Option }
 import ./scoring/scores
 import ./scoring/sequence { Sequence }
 import ./scoring/timeline
@@ -286,7 +286,7 @@ spec fn Scorer.allows<ReferenceId, ReportId, Reference, Report>(
   reports: [(ReportId, Report)],
   distances: [List<F64>],
 ) -> Bool {
-  assignment.is_one_to_one(pairs)
+  problem.is_one_to_one(pairs)
     and (every pair in pairs { @is_near(distances, pair.0, pair.1) })
     and every row, reference in references {
       every column, report in reports {

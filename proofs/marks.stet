@@ -106,8 +106,7 @@ proof fn near_objects_are_assigned<ReferenceId: Key + Copy + Owned, ReportId: Ke
   require is_measured(whole, distances, before.limit)
   require describes_whole(described, references, reports, whole.options, marked, assigned)
   require outcome.lists_excuses(excused, reports.size, references, reports, marked, assigned)
-  require assignment.is_allowed(assigned, whole.options),
-    assignment.is_maximal(assigned, whole.options)
+  require problem.is_allowed(assigned, whole.options), problem.is_maximal(assigned, whole.options)
   require whole.keeps(before.sequence.pairings, assigned)
   require every row, reference in references {
     every column, report in reports {

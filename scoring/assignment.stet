@@ -2,19 +2,11 @@
 // (Jonker and Volgenant). Each row's search only visits the rows that compete with it, so objects
 // that are far apart cost nothing. The graph library's solvers take whole-number costs, which would
 // round distances.
+import ./cost { Cost, Precision }
 import ./matching { Matching, paired_rows }
+import ./problem { Goal, Option, cost_of, is_allowed, is_choice, is_largest, is_maximal, offers }
 
 part proofs/search, proofs/counting
-
-// A column that a row may have. The cost has to be finite.
-pub data Option { column: Size, cost: F64 }
-
-pub type Goal =
-  // Pair as many rows as possible, and among the ways to do that, have the least total cost. No
-  // cost may be negative.
-  | most_pairs
-  // Have the least total cost, with any number of pairs. Only a negative cost is worth pairing.
-  | least_cost
 
 // Large costs are scaled by 2^-64, which is exact, so that sums of the largest floats stay finite.
 const headroom = 1.0 / 4_294_967_296.0 / 4_294_967_296.0
@@ -27,48 +19,6 @@ const tolerance = 2.5e-13
 
 // The tolerance of a total that's this many times another is still within 1 part in 10^11 of that.
 const dwarfing = 32.0
-
-// Whether a sum is rounded to one float, or keeps twice the digits in two, which is slower.
-type Precision = plain | doubled
-
-// Rows that are left out are counted apart from the amount, and outweigh any amount. One large
-// penalty in their place would swallow the small differences between costs.
-data Cost {
-  left_out: Int = 0,
-  amount: F64 = 0.0,
-  // What was rounded off the amount. It stays 0 in plain precision.
-  remainder: F64 = 0.0,
-}
-
-inline fn Cost.plus(self, other: Cost, precision: Precision) -> Cost {
-  (amount, remainder) = @add_amount(other.amount, other.remainder, precision)
-  Cost { left_out: @left_out + other.left_out, amount, remainder }
-}
-
-inline fn Cost.minus(self, other: Cost, precision: Precision) -> Cost {
-  (amount, remainder) = @add_amount(-other.amount, -other.remainder, precision)
-  Cost { left_out: @left_out - other.left_out, amount, remainder }
-}
-
-inline fn Cost.add_amount(self, amount: F64, remainder: F64, precision: Precision) -> (F64, F64) {
-  if precision is :plain { return (@amount + amount, 0.0) }
-
-  (sum, rounded_off) = exact_sum(@amount, amount)
-  exact_sum(sum, rounded_off + (@remainder + remainder))
-}
-
-fn Cost.is_below(self, other: Cost) -> Bool {
-  if @left_out != other.left_out { return @left_out < other.left_out }
-  if @amount != other.amount { return @amount < other.amount }
-  @remainder < other.remainder
-}
-
-// The float that's nearest to a + b, and exactly what that leaves over (Knuth's TwoSum).
-fn exact_sum(a: F64, b: F64) -> (F64, F64) {
-  sum = a + b
-  from_b = sum - a
-  (sum, (a - (sum - from_b)) + (b - from_b))
-}
 
 // A row takes the option that has this index in its list.
 data Move { row: Size, option: Size }
@@ -273,12 +223,6 @@ fn cost_in_all(options: [List<Option>], matching: Matching) -> F64 {
   total
 }
 
-// The cost of a pair that's known to be allowed.
-pub fn cost_of(row_options: [Option], column: Size) -> F64 {
-  row_options.first_where(option => option.column == column)?.cost
-    else panic("a row is only paired with one of its options")
-}
-
 // Finds the best chain for a new row.
 fn Search.run(edit self, new_row: Size, options: [List<Option>], matching: Matching) {
   proved require @is_ready(matching.row_of.size),
@@ -462,54 +406,10 @@ fn Search.net_cost(self, column: Size, cost: F64) -> Cost {
   Cost { amount: capped * @scale }.minus(@prices[column], @precision)
 }
 
-pub spec fn offers(row_options: [Option], column: Int) -> Bool {
-  any option in row_options { option.column == column }
-}
-
 // Whether the two differ only in their costs.
 spec fn offers_the_same(options: [List<Option>], others: [List<Option>]) -> Bool {
   options.size == others.size and every row, row_options in options {
     row_options.size == others[row].size
       and every index, option in row_options { option.column == others[row][index].column }
-  }
-}
-
-// Whether every row that has a column has one of its own options.
-pub spec fn is_allowed(matching: Matching, options: [List<Option>]) -> Bool {
-  matching.column_of.size == options.size and every row, partner in matching.column_of {
-    if partner is some(column) { offers(options[row], column) }
-  }
-}
-
-// Whether no row that's left out has an option that's free.
-pub spec fn is_maximal(matching: Matching, options: [List<Option>]) -> Bool {
-  every row, partner in matching.column_of {
-    every column, holder in matching.row_of {
-      if partner is none and holder is none {
-        options.get(row) is some(row_options) and not offers(row_options, column)
-      }
-    }
-  }
-}
-
-// Whether no row and no column is in two of these pairs, and each is one of the options.
-pub spec fn is_choice(pairs: [(Size, Size)], options: [List<Option>], columns: Int) -> Bool {
-  is_one_to_one(pairs) and every pair in pairs {
-    pair.0 < options.size and pair.1 < columns and offers(options[pair.0], pair.1)
-  }
-}
-
-pub spec fn is_one_to_one(pairs: [(Size, Size)]) -> Bool {
-  every later in 0..pairs.size {
-    every earlier in 0..later {
-      pairs[earlier].0 != pairs[later].0 and pairs[earlier].1 != pairs[later].1
-    }
-  }
-}
-
-// Whether no choice among the options has more pairs.
-pub spec fn is_largest(matching: Matching, options: [List<Option>]) -> Bool {
-  every pairs: List<(Size, Size)> {
-    if is_choice(pairs, options, matching.row_of.size) { pairs.size <= matching.size }
   }
 }

@@ -1,7 +1,8 @@
 // A frame whose ids have been replaced by track numbers. Tracks are numbered in the order that they
 // first appear, so nothing that's decided from a Frame can depend on what the ids are.
-import ./assignment { Option, is_allowed, is_choice, is_largest, is_maximal, offers }
+import ./assignment
 import ./matching { Matching, paired_rows }
+import ./problem { Option, is_allowed, is_choice, is_largest, is_maximal, offers }
 
 part proofs/carrying
 

@@ -1,8 +1,8 @@
 // Follows each track from one frame's matches to the next, and records what went wrong.
-import ./assignment { cost_of }
 import ./coverage { Grade, ReferenceRow, grade_of, is_graded }
 import ./frame { Frame }
 import ./matching { Matching, paired_rows }
+import ./problem { cost_of }
 import ./scores { Scores, is_total_of }
 import ./swaps { Swap }
 import ./timeline { Timeline, agrees_with }

@@ -1,6 +1,6 @@
 // Checks what the caller gives for a frame, and measures which pairs could match.
 import json { Json }
-import ./assignment { Option, offers }
+import ./problem { Option, offers }
 
 // Why a frame was refused. The numbers are indexes in the lists that were passed.
 pub type FrameError =

@@ -1,6 +1,6 @@
 // Decides which reports are excused, and cuts a frame down to the objects that are scored.
-import ./assignment { Option }
 import ./matching { Matching }
+import ./problem { Option }
 
 pub data Marks {
   // One for each row.

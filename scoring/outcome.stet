@@ -1,8 +1,8 @@
 // Puts a frame's matching in terms of the caller's ids.
-import ./assignment
 import ./input
 import ./marks { Marks }
 import ./matching { Matching, paired_rows }
+import ./problem
 
 pub data Match<ReferenceId, ReportId> { reference: ReferenceId, report: ReportId, distance: F64 }
 
@@ -31,7 +31,7 @@ pub data MarkedFrameResult<ReferenceId, ReportId> {
 pub fn describe<ReferenceId: Key + Copy + Owned, ReportId: Key + Copy + Owned, Reference, Report>(
   references: [(ReferenceId, Reference)],
   reports: [(ReportId, Report)],
-  options: [List<assignment.Option>],
+  options: [List<problem.Option>],
   matching: Matching,
 ) -> FrameResult<ReferenceId, ReportId> {
   require matching.column_of.size == references.size, matching.row_of.size == reports.size
@@ -104,7 +104,7 @@ pub fn describe<ReferenceId: Key + Copy + Owned, ReportId: Key + Copy + Owned, R
       outcome.matches.push(Match {
         reference: references[row].0,
         report: reports[column].0,
-        distance: assignment.cost_of(options[row], column),
+        distance: problem.cost_of(options[row], column),
       })
     } else {
       outcome.misses.push(references[row].0)
@@ -172,7 +172,7 @@ pub spec fn is_description<ReferenceId: Equal, ReportId: Equal, Reference, Repor
   frame: FrameResult<ReferenceId, ReportId>,
   references: [(ReferenceId, Reference)],
   reports: [(ReportId, Report)],
-  options: [List<assignment.Option>],
+  options: [List<problem.Option>],
   matching: Matching,
 ) -> Bool {
   matching.has_shape(references.size, reports.size)
@@ -374,7 +374,7 @@ pub spec fn describes<ReferenceId: Equal, ReportId: Equal, Reference, Report>(
   row: Int,
   references: [(ReferenceId, Reference)],
   reports: [(ReportId, Report)],
-  options: [List<assignment.Option>],
+  options: [List<problem.Option>],
   matching: Matching,
 ) -> Bool {
   matching.column_of.get(row) is some(some(column))

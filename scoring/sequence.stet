@@ -1,8 +1,8 @@
 // All that's remembered from one frame to the next. It has track numbers and no ids.
-import ./assignment { is_allowed, is_maximal }
 import ./frame { Frame }
 import ./history { History }
 import ./matching { Matching, paired_rows }
+import ./problem { is_allowed, is_maximal }
 import ./swaps { SwapFinder }
 import ./whole_tracks { Overlaps }
 

@@ -1,9 +1,10 @@
 // Pairs whole reference tracks with whole reported tracks, as in the IDF1 measure of Ristani and
 // others. Two tracks share each frame in which they're within the limit, whether or not they were
 // matched in it.
-import ./assignment { Option }
+import ./assignment
 import ./frame { Frame }
 import ./matching { Matching }
+import ./problem { Option }
 import ./scores { ratio }
 
 // Tracks that have met no more reports than this are cheap to move, and are paired in the order

@@ -15,7 +15,7 @@ spec fn pairs_where(is_carried: Bool, pairs: [(Size, Size)], carried: Matching) 
     pairs.has(pair) and (carried.column_of.get(pair.0) is some(some(_))) == is_carried
   }
 
-  claim if assignment.is_one_to_one(pairs) { assignment.is_one_to_one(result) }
+  claim if problem.is_one_to_one(pairs) { problem.is_one_to_one(result) }
 
   last = pairs.last() else return []
   before = pairs_where(is_carried, pairs[..pairs.size - 1], carried)
