@@ -207,7 +207,8 @@ test "doubled precision finds the least total beside a cost that hides it from o
   // A first row has a huge cost for every column, and ends up in one that no other row can have.
   huge = 2.0.powi(80)
   with_huge = [List.filled(columns + 1, some(huge))] + costs.map(row => row + [none])
-  (found, _) = solve_below(huge, :doubled, options_of(with_huge), columns + 1, :most_pairs)
+  doubled = Arithmetic.new(huge, :doubled)
+  found = search.solve_once(options_of(with_huge), columns + 1, :most_pairs, doubled).matching
   expect found.size == exact.size + 1
 
   var total = 0.0
@@ -222,17 +223,19 @@ test "costs that merely round aren't solved again, and a dearer matching is noti
   var rng = random.new(seed)
   (rows, columns) = each((20, 20), (12, 20), (20, 12))
   options = options_of(List.filled_by(rows, _ => List.filled_by(columns, _ => some(rng.float()))))
-  (best, search) = solve_below(1.0, :plain, options, columns, :most_pairs)
-  expect search.is_near_least(options, best)
+  plain = Arithmetic.new(1.0, :plain)
+  attempt = search.solve_once(options, columns, :most_pairs, plain)
+  expect is_near_least(attempt, options, :most_pairs, plain)
 
   // Two columns that have rows exchange them.
+  best = attempt.matching
   held = best.column_of.filter_map(partner => partner)
   var dearer = copy best
   for (from, to) in [(held[0], held[1]), (held[1], held[0])] {
     dearer.pair(best.row_of[from] else panic("it's held"), to)
   }
 
-  expect not search.is_near_least(options, dearer)
+  expect not is_near_least(Attempt { ..attempt, matching: dearer }, options, :most_pairs, plain)
 }
 
 test "with any number of pairs, it agrees with trying every matching" (

@@ -1,7 +1,29 @@
 // The costs that the solver adds and compares, in one float or in two.
 
+// Large costs are scaled by 2^-64, which is exact, so that sums of the largest floats stay finite.
+const headroom = 1.0 / 4_294_967_296.0 / 4_294_967_296.0
+
 // Whether a sum is rounded to one float, or keeps twice the digits in two, which is slower.
 pub type Precision = plain | doubled
+
+// How one attempt at a problem reads and adds its costs.
+pub type Arithmetic {
+  // Each option's cost is cut down to the ceiling, and then scaled.
+  pub readonly ceiling: F64,
+  pub readonly scale: F64,
+  pub readonly precision: Precision,
+}
+
+pub fn Arithmetic.new(ceiling: F64, precision: Precision) -> Arithmetic {
+  // Scaling would round the smallest floats to 0.
+  Arithmetic { ceiling, scale: if ceiling > 1.0 { headroom } else { 1.0 }, precision }
+}
+
+// What an option costs, less its column's price.
+pub fn Arithmetic.net_cost(self, cost: F64, price: Cost) -> Cost {
+  capped = if cost < @ceiling { cost } else { @ceiling }
+  Cost { amount: capped * @scale }.minus(price, @precision)
+}
 
 // Rows that are left out are counted apart from the amount, and outweigh any amount. One large
 // penalty in their place would swallow the small differences between costs.

@@ -1,5 +1,5 @@
 // Why a settled matching is as large as any, which is König's theorem.
-part of assignment
+part of search
 
 // The matched row that stands for one pair of a rival choice. That's whoever holds its column, if
 // the column is full. Otherwise its row isn't confined, and so holds an open column itself.

@@ -5,7 +5,7 @@
 // of its options are full. Between searches, each full column is held, and each row either holds an
 // open column or is confined. A search either finds a way to a free column through open ones, or
 // shows that there's none, and then all the columns that it could reach become full.
-part of assignment
+part of search
 
 spec fn is_open(column: Int, prices: [Cost]) -> Bool {
   0 <= column < prices.size and prices[column].left_out == 0
