@@ -1,11 +1,13 @@
 // Follows each track from one frame's matches to the next, and records what went wrong.
+//
+// A frame's objects are all counted in `count_objects`, and its events in `add_event`.
 import ./coverage { Grade, ReferenceRow, grade_of, is_graded }
 import ./frame { Frame }
 import ./matching { Matching, paired_rows }
 import ./problem { cost_of }
 import ./scores { Scores, is_total_of }
 import ./swaps { Swap }
-import ./timeline { Timeline, agrees_with }
+import ./timeline { EventKind, Timeline, agrees_with }
 
 type ReferenceTrack {
   // The report that it last matched, even if that has since moved on to another reference.
@@ -19,21 +21,6 @@ type ReferenceTrack {
 } where matches <= frames
 
 fn ReferenceTrack.grade(self) -> Grade? { grade_of(@matches, @frames) }
-
-// Counts a frame that lists the reference, both here and in the scores.
-fn ReferenceTrack.count_frame(edit self, edit scores: Scores, is_match: Bool) {
-  former = @grade()
-  @frames += 1
-  scores.references += 1
-  if is_match {
-    @matches += 1
-    scores.matches += 1
-  } else {
-    scores.misses += 1
-  }
-
-  scores.regrade(former, @grade())
-}
 
 pub type History {
   pub readonly scores: Scores = Scores {},
@@ -82,34 +69,21 @@ pub fn History.record(edit self, frame: Frame, matching: Matching, swaps: [Swap]
   }
 
   for row, partner in matching.column_of {
-    invariant @scores.references == old @scores.references + row
-    invariant @scores.matches == old @scores.matches + paired_rows(matching.column_of[..row]).size
-    invariant @scores.phantoms == old @scores.phantoms
     invariant if frame.fits(matching) { @follows(old self, frame, matching, row) }
     invariant if frame.fits(matching) {
       @counts_changes(old self, frame, matching, paired_rows(matching.column_of[..row]))
     }
 
     if partner is some(column) {
-      @scores.add_distance(cost_of(frame.options[row], column))
-      @record_match(frame.references[row], frame.reports[column])
+      @follow_match(frame.references[row], frame.reports[column])
     } else {
-      @record_miss(frame.references[row])
+      @follow_miss(frame.references[row])
     }
   }
 
-  for swap in swaps {
-    @scores.swaps += 1
-    @timeline.add(@scores.frames, :swap(swap.first, swap.second))
-  }
-
-  @record_phantoms(frame, matching)
-
-  @scores.frames += 1
-
-  // The reports that matched were counted with their matches.
-  @scores.reports += frame.reports.size - matching.size
-  @scores.phantoms += frame.reports.size - matching.size
+  for swap in swaps { @add_event(:swap(swap.first, swap.second)) }
+  @add_phantom_events(frame, matching)
+  @count_objects(frame, matching)
 }
 
 pub fn History.count_left_out(edit self, ignored: Size, excused: Size) {
@@ -148,34 +122,24 @@ pub fn History.rows<ReferenceId: Key + Copy + Owned>(
   })
 }
 
-fn History.record_match(edit self, reference: Size, report: Size) {
+fn History.follow_match(edit self, reference: Size, report: Size) {
+  if @references[reference].is_lost { @add_event(:rejoined(reference)) }
+  if @references[reference].last_report is some(former) and former != report {
+    @add_event(:switch(reference, former, report))
+  }
+
   edit track = @references[reference]
-  if track.is_lost {
-    track.breaks += 1
-    @scores.breaks += 1
-    @timeline.add(@scores.frames, :rejoined(reference))
-  }
-
-  if track.last_report is some(former) and former != report {
-    track.switches += 1
-    @scores.switches += 1
-    @timeline.add(@scores.frames, :switch(reference, former, report))
-  }
-
   track.last_report = report
   track.is_lost = false
-  track.count_frame(edit @scores, is_match: true)
-  @scores.reports += 1
 }
 
-fn History.record_miss(edit self, reference: Size) {
+fn History.follow_miss(edit self, reference: Size) {
+  @add_event(:gap(reference))
   edit track = @references[reference]
   track.is_lost = track.last_report is not none
-  track.count_frame(edit @scores, is_match: false)
-  @timeline.add_lasting(@scores.frames, :gap(reference))
 }
 
-fn History.record_phantoms(edit self, frame: Frame, matching: Matching) {
+fn History.add_phantom_events(edit self, frame: Frame, matching: Matching) {
   claim identical(self, History {
     ..old self,
     timeline: @timeline,
@@ -193,12 +157,52 @@ fn History.record_phantoms(edit self, frame: Frame, matching: Matching) {
 
     // A reference within the limit has some other match, or it would have matched this report.
     if nearest is some(row) {
-      @scores.duplicates += 1
-      @timeline.add_lasting(@scores.frames, :duplicate(report, frame.references[row]))
+      @add_event(:duplicate(report, frame.references[row]))
     } else {
-      @timeline.add_lasting(@scores.frames, :phantom(report))
+      @add_event(:phantom(report))
     }
   }
+}
+
+// Puts an event in this frame's timeline, and counts it in the scores and its reference's row.
+inline fn History.add_event(edit self, kind: EventKind<Size, Size>) {
+  @timeline.add(@scores.frames, kind)
+  match kind {
+    :rejoined(reference) => {
+      @references[reference].breaks += 1
+      @scores.breaks += 1
+    }
+    :switch(reference, _, _) => {
+      @references[reference].switches += 1
+      @scores.switches += 1
+    }
+    :swap(_, _) => @scores.swaps += 1
+    :duplicate(_, _) => @scores.duplicates += 1
+    // The misses and the phantoms are counted as objects.
+    :gap(_) | :phantom(_) => {}
+  }
+}
+
+// Counts a frame and its objects, in the scores and the references' rows. That ends the frame.
+fn History.count_objects(edit self, frame: Frame, matching: Matching) {
+  for row, partner in matching.column_of {
+    edit track = @references[frame.references[row]]
+    former_grade = track.grade()
+    track.frames += 1
+    if partner is some(column) {
+      track.matches += 1
+      @scores.add_distance(cost_of(frame.options[row], column))
+    }
+
+    @scores.regrade(former_grade, track.grade())
+  }
+
+  @scores.frames += 1
+  @scores.references += frame.references.size
+  @scores.reports += frame.reports.size
+  @scores.matches += matching.size
+  @scores.misses += frame.references.size - matching.size
+  @scores.phantoms += frame.reports.size - matching.size
 }
 
 pub spec fn History.last_report(self, reference: Int) -> Size? {

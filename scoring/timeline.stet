@@ -52,18 +52,18 @@ pub type Timeline {
 
 pub fn Timeline.new() -> Timeline { Timeline {} }
 
-pub fn Timeline.add(edit self, frame: Size, kind: EventKind<Size, Size>) {
-  @events.push(Event { first_frame: frame, last_frame: frame, kind })
-}
+// Adds an event. If its kind can last, and it was going on in the frame before, it's extended.
+pub inline fn Timeline.add(edit self, frame: Size, kind: EventKind<Size, Size>) {
+  if kind is :gap(_) | :phantom(_) | :duplicate(_, _) {
+    if @latest.get(kind) is some(index) and @events[index].last_frame == frame - 1 {
+      @events[index].last_frame = frame
+      return
+    }
 
-// Adds an event, unless the same one was going on in the frame before, which is then extended.
-pub fn Timeline.add_lasting(edit self, frame: Size, kind: EventKind<Size, Size>) {
-  if @latest.get(kind) is some(index) and @events[index].last_frame == frame - 1 {
-    @events[index].last_frame = frame
-  } else {
     @latest[kind] = @events.size
-    @add(frame, kind)
   }
+
+  @events.push(Event { first_frame: frame, last_frame: frame, kind })
 }
 
 // The events, with each track number replaced by the id at that position.
