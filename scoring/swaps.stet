@@ -10,8 +10,13 @@ import ./matching { Matching }
 // Two reference tracks. The first is the one that appeared first.
 pub data Swap { first: Size, second: Size }
 
-// `handovers` is the two reports' total from before the frame of the taking.
-data Takeover { taker: Size, taken: Size, given_up: Size, handovers: Int }
+data Takeover {
+  taker: Size,
+  taken: Size,
+  given_up: Size,
+  // The two reports' handovers in all, from before the frame of the taking.
+  total_before: Int,
+}
 
 data ReportTrack {
   // The reference that last matched it, even if that has since moved on to another report.
@@ -57,7 +62,7 @@ fn SwapFinder.note_takeovers(edit self, frame: Frame, matching: Matching, pairin
         taker,
         taken,
         given_up,
-        handovers: @handovers(taken, given_up),
+        total_before: @total_handovers(taken, given_up),
       }
     }
   }
@@ -75,7 +80,7 @@ pub fn SwapFinder.complete(edit self, frame: Frame, pairings: Matching) -> List<
       report == takeover.given_up and pairings.column_of[takeover.taker] == takeover.taken
 
     // The exchange itself hands each report over once. Any more went through a third reference.
-    if is_exchange and @handovers(takeover.taken, takeover.given_up) == takeover.handovers + 2 {
+    if is_exchange and @handovers_since(takeover) == 2 {
       swaps.add(Swap {
         first: min(reference, takeover.taker),
         second: max(reference, takeover.taker),
@@ -86,6 +91,10 @@ pub fn SwapFinder.complete(edit self, frame: Frame, pairings: Matching) -> List<
   swaps.keys()
 }
 
-fn SwapFinder.handovers(self, report: Size, other: Size) -> Int {
+fn SwapFinder.handovers_since(self, takeover: Takeover) -> Int {
+  @total_handovers(takeover.taken, takeover.given_up) - takeover.total_before
+}
+
+fn SwapFinder.total_handovers(self, report: Size, other: Size) -> Int {
   @reports[report].handovers + @reports[other].handovers
 }
