@@ -185,7 +185,19 @@ inline fn History.add_event(edit self, kind: EventKind<Size, Size>) {
 
 // Counts a frame and its objects, in the scores and the references' rows. That ends the frame.
 fn History.count_objects(edit self, frame: Frame, matching: Matching) {
+  require matching.column_of.size == frame.references.size
+
+  claim @references.size == old @references.size
+  claim every track: Size {
+    @last_report(track) == (old self).last_report(track)
+      and @is_lost(track) == (old self).is_lost(track)
+  }
+
   for row, partner in matching.column_of {
+    invariant @references.sum(track => Int(track.frames)) == @scores.references + row
+    invariant @references.sum(track => Int(track.matches))
+      == @scores.matches + matching.column_of[..row].count(held => held is not none)
+
     edit track = @references[frame.references[row]]
     former_grade = track.grade()
     track.frames += 1
