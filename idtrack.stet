@@ -202,9 +202,7 @@ pub fn Scorer.add_frame<ReferenceId, ReportId, Reference, Report, E>(
   // The ids only serve to number the tracks. The proof about renaming rests on this.
   claim if succeeds { @is_next(old self, references, reports, distances) }
 
-  if input.find_repeat(references) is some(index) { fail FrameError.repeated_reference(index) }
-  if input.find_repeat(reports) is some(index) { fail FrameError.repeated_report(index) }
-  options = input.measure(references, reports, @limit, distance)
+  options = input.check_and_measure(references, reports, @limit, distance)
 
   numbered = Frame {
     references: number_tracks(edit @reference_ids, references),

@@ -172,9 +172,7 @@ pub fn Scorer.add_marked_frame<ReferenceId, ReportId, Reference, Report, E>(
     @is_next_marked(old self, references, reports, distances, ignored, optional)
   }
 
-  if input.find_repeat(references) is some(index) { fail FrameError.repeated_reference(index) }
-  if input.find_repeat(reports) is some(index) { fail FrameError.repeated_report(index) }
-  options = input.measure(references, reports, @limit, distance)
+  options = input.check_and_measure(references, reports, @limit, distance)
 
   // An object that's left out mustn't use up a track number, since those decide ties between whole
   // tracks and the order of what's returned.

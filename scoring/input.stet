@@ -23,35 +23,26 @@ FrameError is Shown {
   }
 }
 
-// Returns the index of the first object whose id was listed before.
-pub fn find_repeat<Id: Key + Copy, Value>(objects: [(Id, Value)]) -> Size? {
-  claim if result is none { has_distinct_ids(objects) }
-  claim if result is some(index) {
-    index < objects.size and any earlier in 0..index { objects[earlier].0 == objects[index].0 }
-  }
-
-  var seen = Set<Id>()
-  for index, object in objects {
-    invariant every id in seen {
-      any earlier in 0..index { objects[earlier].0 == id }
-    }
-
-    if not seen.add(object.0) { return index }
-  }
-
-  none
-}
-
-// Lists the reports that are within the limit of each reference, with their distances.
-pub fn measure<ReferenceId, ReportId, Reference, Report, E>(
+// Lists the reports that are within the limit of each reference, with their distances. It refuses a
+// repeated reference, then a repeated report, and then the first bad distance.
+pub fn check_and_measure<ReferenceId: Key + Copy, ReportId: Key + Copy, Reference, Report, E>(
   references: [(ReferenceId, Reference)],
   reports: [(ReportId, Report)],
   limit: F64,
   distance: fn(Reference, Report) -> F64 fails E,
 ) -> List<List<Option>> fails FrameError | E {
-  claim if succeeds { result.size == references.size }
+  // This one doesn't name `distance`, so it can be proved for a user's that fails or has effects.
+  claim if succeeds {
+    has_distinct_ids(references) and has_distinct_ids(reports) and result.size == references.size
+  }
+
   claim succeeds
-    == references.all(reference => reports.all(report => distance(reference.1, report.1) >= 0.0))
+    == (has_distinct_ids(references)
+      and has_distinct_ids(reports)
+      and references.all(
+        reference => reports.all(report => distance(reference.1, report.1) >= 0.0)
+      ))
+
   claim if succeeds {
     every row, reference in references {
       identical(
@@ -60,6 +51,9 @@ pub fn measure<ReferenceId, ReportId, Reference, Report, E>(
       )
     }
   }
+
+  if find_repeat(references) is some(index) { fail FrameError.repeated_reference(index) }
+  if find_repeat(reports) is some(index) { fail FrameError.repeated_report(index) }
 
   var options = List<List<Option>>()
   for row, reference in references {
@@ -90,6 +84,25 @@ pub fn measure<ReferenceId, ReportId, Reference, Report, E>(
   }
 
   options
+}
+
+// Returns the index of the first object whose id was listed before.
+fn find_repeat<Id: Key + Copy, Value>(objects: [(Id, Value)]) -> Size? {
+  claim if result is none { has_distinct_ids(objects) }
+  claim if result is some(index) {
+    index < objects.size and any earlier in 0..index { objects[earlier].0 == objects[index].0 }
+  }
+
+  var seen = Set<Id>()
+  for index, object in objects {
+    invariant every id in seen {
+      any earlier in 0..index { objects[earlier].0 == id }
+    }
+
+    if not seen.add(object.0) { return index }
+  }
+
+  none
 }
 
 // The options of a reference that has these distances to the reports.
