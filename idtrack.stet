@@ -9,7 +9,10 @@ part marked, proofs/ids, proofs/marks, proofs/steps
 
 import json { Json }
 import ./scoring/coverage
-import ./scoring/frame { Frame, is_near_any, number_tracks, peek_at_tracks, with_new_ids }
+import ./scoring/frame {
+  Frame, add_new_tracks, are_known_or_lent, are_numbered, are_peeked, is_near_any, peek_at_tracks,
+  with_new_ids,
+}
 import ./scoring/input
 import ./scoring/marks { Marks, Scored, flags, is_rising }
 import ./scoring/matching { Matching, paired_rows }
@@ -106,6 +109,8 @@ pub fn Scorer.add_frame<ReferenceId, ReportId, Reference, Report, E>(
     @scores().matches == (old self).scores().matches + result.matches.size
       and @scores().references == (old self).scores().references + references.size
       and @scores().reports == (old self).scores().reports + reports.size
+      and @scores().ignored == (old self).scores().ignored
+      and @scores().excused == (old self).scores().excused
   }
 
   // The misses and phantoms are the very objects that have no match, in the order given.
@@ -138,34 +143,8 @@ pub fn Scorer.add_frame<ReferenceId, ReportId, Reference, Report, E>(
     }
   }
 
-  // A match becomes a pairing, which lasts while neither side has a match.
-  claim if succeeds {
-    every found in result.matches { @is_paired(found.reference, found.report) }
-  }
-
-  claim if succeeds {
-    every reference: ReferenceId {
-      every report: ReportId {
-        if (old self).is_paired(reference, report) and not @is_paired(reference, report) {
-          any found in result.matches { found.reference == reference or found.report == report }
-        }
-      }
-    }
-  }
-
-  // A pairing comes only from a match, and ends when either side matches another.
-  claim if succeeds {
-    every reference: ReferenceId {
-      every report: ReportId {
-        if @is_paired(reference, report)
-            and not outcome.has_match(result.matches, reference, report) {
-          (old self).is_paired(reference, report)
-            and not outcome.has_reference(result.matches, reference)
-            and not outcome.has_report(result.matches, report)
-        }
-      }
-    }
-  }
+  // A match becomes a pairing, and nothing else does. It ends when either side matches another.
+  claim if succeeds { @has_pairings_after(old self, result.matches) }
 
   // A pairing is matched again whenever it's within the limit.
   claim if succeeds {
@@ -196,30 +175,84 @@ pub fn Scorer.add_frame<ReferenceId, ReportId, Reference, Report, E>(
   // A duplicate is a phantom that's within the limit of some reference.
   claim if succeeds {
     @scores().duplicates
-      == (old self).scores().duplicates + @duplicates_among(result.phantoms, reports, distances)
+      == (old self).scores().duplicates
+        + @duplicates_among(references, [], result.phantoms, reports, distances)
   }
 
   // The ids only serve to number the tracks. The proof about renaming rests on this.
   claim if succeeds { @is_next(old self, references, reports, distances) }
 
   options = input.check_and_measure(references, reports, @limit, distance)
+  frame = @peek_at_frame(references, reports, options)
+  matching = frame.match_objects(@sequence.pairings)
+  spec peeked = frame
+  described = @record(references, reports, frame, matching)
 
-  numbered = Frame {
-    references: number_tracks(edit @reference_ids, references),
-    reports: number_tracks(edit @report_ids, reports),
+  proof no_rival_has_more(old self, references, reports, distances, peeked, matching)
+  proof duplicates_are_counted(
+    self, references, described.phantoms, reports, distances, peeked, matching,
+  )
+  described
+}
+
+// The frame in terms of track numbers. Its new ids aren't added until it's recorded, since an
+// object that's left out mustn't use up a number. Those decide ties between whole tracks, and the
+// order of what's returned.
+fn Scorer.peek_at_frame<ReferenceId, ReportId, Reference, Report>(
+  self,
+  references: [(ReferenceId, Reference)],
+  reports: [(ReportId, Report)],
+  take options: List<List<Option>>,
+) -> Frame {
+  proved require input.has_distinct_ids(references), input.has_distinct_ids(reports)
+
+  claim @is_peek(result, references, reports) and identical(result.options, old options)
+  claim result.is_valid() and @finds_pairings(result, references, reports)
+
+  Frame {
+    references: peek_at_tracks(@reference_ids, references),
+    reports: peek_at_tracks(@report_ids, reports),
     options,
   }
+}
+
+// Records a frame of these objects and its matches, and returns what became of each object. This is
+// the only function that changes a scorer.
+fn Scorer.record<ReferenceId, ReportId, Reference, Report>(
+  edit self,
+  references: [(ReferenceId, Reference)],
+  reports: [(ReportId, Report)],
+  take frame: Frame,
+  matching: Matching,
+) -> FrameResult<ReferenceId, ReportId> {
+  proved require input.has_distinct_ids(references), input.has_distinct_ids(reports)
+  proved require are_known_or_lent(references, frame.references, @reference_ids),
+    are_known_or_lent(reports, frame.reports, @report_ids)
+
+  claim identical(@limit, old @limit)
+  claim outcome.is_description(result, references, reports, old frame.options, matching)
+  claim outcome.is_one_to_one(result.matches) and result.matches.size == matching.size
+  claim result.matches.size + result.misses.size == references.size
+  claim result.matches.size + result.phantoms.size == reports.size
+  claim result.misses == outcome.unmatched_references(references, result.matches)
+  claim result.phantoms == outcome.unmatched_reports(reports, result.matches)
+  claim @sequence.history.counts_frame(old @sequence.history, old frame, matching)
+  claim @has_pairings_after(old self, result.matches)
+  claim @counts_changes(old self, result.matches)
+  claim @remembers(old self, result)
+  claim @has_recorded(old self, references, reports, old frame, matching)
+
+  add_new_tracks(edit @reference_ids, references, edit frame.references)
+  add_new_tracks(edit @report_ids, reports, edit frame.reports)
 
   // Sequence.add's claims depend on this.
-  prove @sequence.can_add(numbered, @reference_ids.size, @report_ids.size)
-  matching = @sequence.add(numbered, @reference_ids.size, @report_ids.size)
-  described = outcome.describe(references, reports, numbered.options, matching)
-  proof pairings_come_from_matches(old self, self, numbered, matching, described.matches)
-  proof pairings_have_numbers(old self, @reference_ids, @report_ids, references, reports, numbered)
-  proof no_rival_has_more(old self, references, reports, distances, numbered, matching)
-  proof duplicates_are_counted(self, described.phantoms, reports, distances, numbered, matching)
-  proof changes_are_counted(old self, self, numbered, matching, described.matches)
-  proof tracks_are_remembered(old self, self, numbered, matching, described)
+  prove @sequence.can_add(frame, @reference_ids.size, @report_ids.size)
+  @sequence.add(frame, matching, @reference_ids.size, @report_ids.size)
+  described = outcome.describe(references, reports, frame.options, matching)
+
+  proof pairings_come_from_matches(old self, self, frame, matching, described.matches)
+  proof changes_are_counted(old self, self, frame, matching, described.matches)
+  proof tracks_are_remembered(old self, self, frame, matching, described)
   described
 }
 
@@ -311,8 +344,11 @@ spec fn Scorer.is_near(self, distances: [List<F64>], row: Int, column: Int) -> B
   distances.get(row)?.get(column) is some(distance) and input.is_within(distance, @limit)
 }
 
-spec fn Scorer.duplicates_among<ReferenceId, ReportId, Report>(
+// How many of the phantoms are within the limit of a reference that isn't ignored.
+spec fn Scorer.duplicates_among<ReferenceId, ReportId, Reference, Report>(
   self,
+  references: [(ReferenceId, Reference)],
+  ignored: [ReferenceId],
   phantoms: [ReportId],
   reports: [(ReportId, Report)],
   distances: [List<F64>],
@@ -320,8 +356,27 @@ spec fn Scorer.duplicates_among<ReferenceId, ReportId, Report>(
   range_list(0, reports.size).count(column => {
     reports.get(column) is some(report)
       and phantoms.has(report.0)
-      and any row in 0..distances.size { @is_near(distances, row, column) }
+      and any row, reference in references {
+        not ignored.has(reference.0) and @is_near(distances, row, column)
+      }
   })
+}
+
+// Whether the pairings are these matches, and those from `before` that share no track with them.
+spec fn Scorer.has_pairings_after(
+  self,
+  before: Scorer<ReferenceId, ReportId>,
+  matches: [Match<ReferenceId, ReportId>],
+) -> Bool {
+  every reference: ReferenceId {
+    every report: ReportId {
+      @is_paired(reference, report)
+        == (outcome.has_match(matches, reference, report)
+          or before.is_paired(reference, report)
+            and not outcome.has_reference(matches, reference)
+            and not outcome.has_report(matches, report))
+    }
+  }
 }
 
 // The report that a reference last matched, which `remembers` defines.

@@ -163,7 +163,7 @@ pub fn Scorer.add_marked_frame<ReferenceId, ReportId, Reference, Report, E>(
   claim if succeeds {
     @scores().duplicates
       == (old self).scores().duplicates
-        + @duplicates_beside(references, ignored, result.phantoms, reports, distances)
+        + @duplicates_among(references, ignored, result.phantoms, reports, distances)
   }
 
   // The ids only serve to number the tracks and find the marks. The proof about renaming rests on
@@ -173,40 +173,21 @@ pub fn Scorer.add_marked_frame<ReferenceId, ReportId, Reference, Report, E>(
   }
 
   options = input.check_and_measure(references, reports, @limit, distance)
-
-  // An object that's left out mustn't use up a track number, since those decide ties between whole
-  // tracks and the order of what's returned.
-  whole = Frame {
-    references: peek_at_tracks(@reference_ids, references),
-    reports: peek_at_tracks(@report_ids, reports),
-    options,
-  }
-
+  whole = @peek_at_frame(references, reports, options)
   marked = Marks { is_ignored: flags(references, ignored), is_optional: flags(reports, optional) }
   assigned = whole.match_objects(@sequence.pairings, marked.is_ignored)
   excused = outcome.describe_excuses(references, reports, marked, assigned)
-  scored = marked.leave_out(whole.options, assigned)
+  scored = marked.leave_out(whole, assigned)
   scored_references = pick_ids(references, scored.rows)
   scored_reports = pick_ids(reports, scored.columns)
 
   spec left = scored
-  described = @add_scored(scored_references, scored_reports, scored.options, scored.matching)
-  spec recorded = self
-  @sequence.count_left_out(references.size - scored.rows.size, excused.size)
-  spec step = Step {
-    whole,
-    marked,
-    assigned,
-    scored: left,
-    scored_references,
-    scored_reports,
-    recorded,
-  }
+  described = @record(scored_references, scored_reports, scored.frame, scored.matching)
+  spec step = Step { whole, marked, assigned, scored: left, scored_references, scored_reports }
 
   prove step.cuts_down(old self, references, reports, distances, ignored, optional)
-  prove step.leads_to(self, old self, references.size, reports.size)
   proof whole_is_described(
-    described, references, reports, whole.options, marked, assigned, left, scored_references,
+    described, references, reports, whole, marked, assigned, left, scored_references,
     scored_reports,
   )
   proof counts_agree(
@@ -215,7 +196,6 @@ pub fn Scorer.add_marked_frame<ReferenceId, ReportId, Reference, Report, E>(
     marked.is_ignored,
     flag => flag,
   )
-  proof peeking_finds_pairings(old self, references, reports, whole)
   proof no_rival_has_more(old self, references, reports, distances, whole, assigned)
   proof matches_are_measured(
     described, references, reports, distances, @limit, whole, marked, assigned,
@@ -231,7 +211,7 @@ pub fn Scorer.add_marked_frame<ReferenceId, ReportId, Reference, Report, E>(
     marked,
     assigned,
   )
-  proof pairs_are_matches_or_excuses(marked, assigned, whole.options, left)
+  proof pairs_are_matches_or_excuses(marked, assigned, whole, left)
   proof scored_duplicates_are_counted(
     self, references, ignored, described.phantoms, reports, distances, whole, marked, assigned,
     left,
@@ -251,77 +231,6 @@ fn pick_ids<Id: Key + Copy + Owned, Value>(
   indexes.map(index => (objects[index].0, index))
 }
 
-// Records the objects that are scored, as if they were the whole frame.
-fn Scorer.add_scored(
-  edit self,
-  references: [(ReferenceId, Size)],
-  reports: [(ReportId, Size)],
-  take options: List<List<Option>>,
-  matching: Matching,
-) -> FrameResult<ReferenceId, ReportId> {
-  proved require input.has_distinct_ids(references), input.has_distinct_ids(reports)
-
-  claim identical(@limit, old @limit)
-  claim outcome.is_description(result, references, reports, old options, matching)
-  claim outcome.is_one_to_one(result.matches) and result.matches.size == matching.size
-  claim result.matches.size + result.misses.size == references.size
-  claim result.matches.size + result.phantoms.size == reports.size
-  claim @scores().duplicates
-    == (old self).scores().duplicates + duplicates_in(old options, matching)
-  claim @has_pairings_after(old self, result.matches)
-  claim @counts_changes(old self, result.matches)
-  claim @remembers(old self, result)
-  claim @is_next_with(old self, references, reports, old options, matching)
-
-  numbered = Frame {
-    references: number_tracks(edit @reference_ids, references),
-    reports: number_tracks(edit @report_ids, reports),
-    options,
-  }
-
-  prove @sequence.can_add(numbered, @reference_ids.size, @report_ids.size)
-  @sequence.add_matched(numbered, matching, @reference_ids.size, @report_ids.size)
-  described = outcome.describe(references, reports, numbered.options, matching)
-  proof pairings_come_from_matches(old self, self, numbered, matching, described.matches)
-  proof changes_are_counted(old self, self, numbered, matching, described.matches)
-  proof tracks_are_remembered(old self, self, numbered, matching, described)
-  described
-}
-
 spec fn is_exactly_one(a: Bool, b: Bool, c: Bool) -> Bool {
   if a { not b and not c } else { b != c }
-}
-
-spec fn Scorer.duplicates_beside<ReferenceId, ReportId, Reference, Report>(
-  self,
-  references: [(ReferenceId, Reference)],
-  ignored: [ReferenceId],
-  phantoms: [ReportId],
-  reports: [(ReportId, Report)],
-  distances: [List<F64>],
-) -> Int {
-  range_list(0, reports.size).count(column => {
-    reports.get(column) is some(report)
-      and phantoms.has(report.0)
-      and any row, reference in references {
-        not ignored.has(reference.0) and @is_near(distances, row, column)
-      }
-  })
-}
-
-// Whether the pairings are these matches, and those from `before` that share no track with them.
-spec fn Scorer.has_pairings_after(
-  self,
-  before: Scorer<ReferenceId, ReportId>,
-  matches: [Match<ReferenceId, ReportId>],
-) -> Bool {
-  every reference: ReferenceId {
-    every report: ReportId {
-      @is_paired(reference, report)
-        == (outcome.has_match(matches, reference, report)
-          or before.is_paired(reference, report)
-            and not outcome.has_reference(matches, reference)
-            and not outcome.has_report(matches, report))
-    }
-  }
 }

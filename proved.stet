@@ -2,9 +2,11 @@
 // it's called with, and this makes those calls.
 import ./idtrack {
   Event, FrameResult, MarkedFrameResult, ReferenceRow, Scorer, Scores, Step, TrackPairing,
+  is_measured,
 }
 import ./scoring/frame { Frame, are_distinct, with_new_ids }
 import ./scoring/input { has_distinct_ids }
+import ./scoring/matching { Matching }
 
 // A reference's value is its distance to each report, and a report's value is its index there. So
 // this stands for every distance function that gives one answer for a pair.
@@ -100,14 +102,6 @@ fn add_to_both(
   claim if succeeds { is_renamed(renamed, plain, names) }
 
   reports = frame.reports.map(((id, value)) => (names[id], value))
-  proof new_ids_are_renamed(
-    plain.report_ids.keys(),
-    renamed.report_ids.keys(),
-    frame.reports,
-    reports,
-    names,
-  )
-
   spec distances =
     frame.references.map(reference => frame.reports.map(report => look_up(reference.1, report.1)))
   spec renamed_distances =
@@ -117,49 +111,27 @@ fn add_to_both(
 
   plain.add_frame(frame.references, frame.reports, look_up)
   renamed.add_frame(frame.references, reports, look_up)
-  proof both_take_one_step(old plain, plain, old renamed, renamed, frame, reports, distances, names)
-}
-
-// Both scorers turn the frame into the same track numbers and the same options.
-proof fn both_take_one_step(
-  plain_before: Scorer<Text, Size>,
-  plain: Scorer<Text, Size>,
-  renamed_before: Scorer<Text, Size>,
-  renamed: Scorer<Text, Size>,
-  frame: AnyFrame,
-  reports: [(Size, Size)],
-  distances: [List<F64>],
-  names: [Size],
-) {
-  require identical(plain_before.sequence, renamed_before.sequence),
-    identical(plain.limit, renamed.limit)
-  require plain.reference_ids.keys() == renamed.reference_ids.keys()
-  require are_renamed(renamed.report_ids.keys(), plain.report_ids.keys(), names)
-  require reports.size == frame.reports.size
-  require every index, report in frame.reports { names.get(report.0) == reports[index].0 }
-  require plain.is_next(plain_before, frame.references, frame.reports, distances)
-  require renamed.is_next(renamed_before, frame.references, reports, distances)
-
-  claim identical(plain.sequence, renamed.sequence)
-
   prove every one: Frame {
     every other: Frame {
-      if plain.is_next_by(one, plain_before, frame.references, frame.reports, distances)
-          and renamed.is_next_by(other, renamed_before, frame.references, reports, distances) {
-        identical(plain.sequence, renamed.sequence)
+      if plain.is_next_by(one, old plain, frame.references, frame.reports, distances)
+          and renamed.is_next_by(other, old renamed, frame.references, reports, distances) {
+        is_renamed(renamed, plain, names)
       }
     }
   } by {
-    prove every row, reference in frame.references {
-      renamed.reference_ids.keys()[one.references[row]] == reference.0
-    }
-
-    prove every row in 0..frame.references.size { one.references[row] == other.references[row] }
-    prove identical(one.references, other.references)
-    prove every index in 0..reports.size { one.reports[index] == other.reports[index] }
-    prove identical(one.reports, other.reports)
-    prove identical(one.options, other.options)
-    prove identical(one, other)
+    both_peek_alike(old plain, one, old renamed, other, frame, reports, distances, names)
+    both_record_alike(
+      old plain,
+      plain,
+      old renamed,
+      renamed,
+      frame.references,
+      frame.reports,
+      reports,
+      one,
+      one.match_objects((old plain).sequence.pairings),
+      names,
+    )
   }
 }
 
@@ -197,7 +169,13 @@ fn add_marked_to_both(
         marks.ignored,
         marks.optional,
       )
-          and one.leads_to(plain, old plain, frame.references.size, reports.size)
+          and plain.has_recorded(
+            old plain,
+            one.scored_references,
+            one.scored_reports,
+            one.scored.frame,
+            one.scored.matching,
+          )
           and other.cuts_down(
             old renamed,
             frame.references,
@@ -206,7 +184,13 @@ fn add_marked_to_both(
             marks.ignored,
             optional,
           )
-          and other.leads_to(renamed, old renamed, frame.references.size, reports.size) {
+          and renamed.has_recorded(
+            old renamed,
+            other.scored_references,
+            other.scored_reports,
+            other.scored.frame,
+            other.scored.matching,
+          ) {
         is_renamed(renamed, plain, names)
       }
     }
@@ -223,8 +207,52 @@ fn add_marked_to_both(
       distances,
       names,
     )
-    both_record_the_same(old plain, one, old renamed, other, names)
+    both_record_alike(
+      old plain,
+      plain,
+      old renamed,
+      renamed,
+      one.scored_references,
+      one.scored_reports,
+      other.scored_reports,
+      one.scored.frame,
+      one.scored.matching,
+      names,
+    )
   }
+}
+
+// Both scorers turn the frame into the same track numbers and the same options.
+proof fn both_peek_alike(
+  plain: Scorer<Text, Size>,
+  one: Frame,
+  renamed: Scorer<Text, Size>,
+  other: Frame,
+  frame: AnyFrame,
+  reports: [(Size, Size)],
+  distances: [List<F64>],
+  names: [Size],
+) {
+  require is_renamed(renamed, plain, names), are_distinct(names)
+  require are_renamed_objects(reports, frame.reports, names)
+  require plain.is_peek(one, frame.references, frame.reports),
+    is_measured(one, distances, plain.limit)
+  require renamed.is_peek(other, frame.references, reports),
+    is_measured(other, distances, renamed.limit)
+
+  claim identical(one, other)
+
+  prove every reference in frame.references {
+    plain.reference_ids.position(reference.0) == renamed.reference_ids.position(reference.0)
+  }
+
+  prove every index, report in frame.reports {
+    plain.report_ids.position(report.0) == renamed.report_ids.position(reports[index].0)
+  }
+
+  prove identical(one.references, other.references)
+  prove identical(one.reports, other.reports)
+  prove identical(one.options, other.options)
 }
 
 // Both scorers find the same pairings and the same marks, and so leave out the same objects.
@@ -255,73 +283,61 @@ proof fn both_score_the_same_objects(
   claim identical(one.scored_references, other.scored_references)
   claim are_renamed_objects(other.scored_reports, one.scored_reports, names)
 
-  prove every reference in frame.references {
-    plain.reference_ids.position(reference.0) == renamed.reference_ids.position(reference.0)
-  }
-
-  prove every index, report in frame.reports {
-    plain.report_ids.position(report.0) == renamed.report_ids.position(reports[index].0)
-  }
-
-  prove identical(one.whole.references, other.whole.references)
-  prove identical(one.whole.reports, other.whole.reports)
-  prove identical(one.whole.options, other.whole.options)
-  prove identical(one.whole, other.whole)
+  both_peek_alike(plain, one.whole, renamed, other.whole, frame, reports, distances, names)
   prove identical(one.marked.is_ignored, other.marked.is_ignored)
   prove identical(one.marked.is_optional, other.marked.is_optional)
   prove identical(one.marked, other.marked)
   prove identical(one.assigned, other.assigned)
 }
 
-proof fn both_record_the_same(
+// Both scorers give the new ids the same numbers, and so add the same frame to their sequences.
+proof fn both_record_alike<Reference>(
+  plain_before: Scorer<Text, Size>,
   plain: Scorer<Text, Size>,
-  one: Step<Text, Size>,
+  renamed_before: Scorer<Text, Size>,
   renamed: Scorer<Text, Size>,
-  other: Step<Text, Size>,
+  references: [(Text, Reference)],
+  reports: [(Size, Size)],
+  renamed_reports: [(Size, Size)],
+  frame: Frame,
+  matching: Matching,
   names: [Size],
 ) {
-  spec references = one.scored_references
-  spec options = one.scored.options
-  spec matching = one.scored.matching
+  require is_renamed(renamed_before, plain_before, names), are_distinct(names)
+  require are_renamed_objects(renamed_reports, reports, names)
+  require plain.has_recorded(plain_before, references, reports, frame, matching)
+  require renamed.has_recorded(renamed_before, references, renamed_reports, frame, matching)
 
-  require is_renamed(renamed, plain, names), are_distinct(names)
-  require are_renamed_objects(other.scored_reports, one.scored_reports, names)
-  require one.recorded.is_next_with(plain, references, one.scored_reports, options, matching)
-  require other.recorded.is_next_with(renamed, references, other.scored_reports, options, matching)
-
-  claim identical(one.recorded.sequence, other.recorded.sequence)
-  claim one.recorded.reference_ids.keys() == other.recorded.reference_ids.keys()
-  claim are_renamed(other.recorded.report_ids.keys(), one.recorded.report_ids.keys(), names)
+  claim identical(plain.sequence, renamed.sequence)
+  claim plain.reference_ids.keys() == renamed.reference_ids.keys()
+  claim are_renamed(renamed.report_ids.keys(), plain.report_ids.keys(), names)
 
   new_ids_are_renamed(
-    plain.report_ids.keys(),
-    renamed.report_ids.keys(),
-    one.scored_reports,
-    other.scored_reports,
+    plain_before.report_ids.keys(),
+    renamed_before.report_ids.keys(),
+    reports,
+    renamed_reports,
     names,
   )
-  prove every first: Frame {
-    every second: Frame {
-      if one.recorded.records(first, plain, references, one.scored_reports, options, matching)
-          and other.recorded.records(
-            second, renamed, references, other.scored_reports, options, matching,
-          ) {
-        identical(one.recorded.sequence, other.recorded.sequence)
+  prove every one: Frame {
+    every other: Frame {
+      if plain.is_numbering(one, frame, references, reports)
+          and plain.has_added(plain_before, one, matching)
+          and renamed.is_numbering(other, frame, references, renamed_reports)
+          and renamed.has_added(renamed_before, other, matching) {
+        identical(plain.sequence, renamed.sequence)
       }
     }
   } by {
     prove every row, reference in references {
-      other.recorded.reference_ids.keys()[first.references[row]] == reference.0
+      renamed.reference_ids.keys()[one.references[row]] == reference.0
     }
 
-    prove every row in 0..references.size { first.references[row] == second.references[row] }
-    prove identical(first.references, second.references)
-    prove every index in 0..one.scored_reports.size {
-      first.reports[index] == second.reports[index]
-    }
-
-    prove identical(first.reports, second.reports)
-    prove identical(first, second)
+    prove every row in 0..references.size { one.references[row] == other.references[row] }
+    prove identical(one.references, other.references)
+    prove every index in 0..reports.size { one.reports[index] == other.reports[index] }
+    prove identical(one.reports, other.reports)
+    prove identical(one, other)
   }
 }
 

@@ -49,45 +49,24 @@ proof fn pairings_come_from_matches<ReferenceId: Key + Copy + Owned, ReportId: K
   require frame.leads_to(matching, before.sequence.pairings, after.sequence.pairings)
   require after.names_all(matches, frame, matching)
 
-  claim every reference: ReferenceId {
-    every report: ReportId {
-      if after.is_paired(reference, report) and not outcome.has_match(matches, reference, report) {
-        before.is_paired(reference, report)
-          and not outcome.has_reference(matches, reference)
-          and not outcome.has_report(matches, report)
-      }
-    }
-  }
+  claim after.has_pairings_after(before, matches)
 }
 
-spec fn are_numbered<Id: Key + Copy + Owned, Value>(
-  objects: [(Id, Value)],
-  tracks: [Size],
-  ids: Set<Id>,
-) -> Bool {
-  tracks.size == objects.size
-    and every index, object in objects { ids.position(object.0) == tracks[index] }
-}
-
-proof fn pairings_have_numbers<ReferenceId: Key + Copy + Owned, ReportId: Key + Copy + Owned, Reference, Report>(
-  before: Scorer<ReferenceId, ReportId>,
-  reference_ids: Set<ReferenceId>,
-  report_ids: Set<ReportId>,
+// Whether two of the frame's tracks are paired just when their objects' ids are.
+spec fn Scorer.finds_pairings<ReferenceId, ReportId, Reference, Report>(
+  self,
+  frame: Frame,
   references: [(ReferenceId, Reference)],
   reports: [(ReportId, Report)],
-  frame: Frame,
-) {
-  require keeps_numbers(before.reference_ids, reference_ids),
-    keeps_numbers(before.report_ids, report_ids)
-  require are_numbered(references, frame.references, reference_ids)
-  require are_numbered(reports, frame.reports, report_ids)
-
-  claim every row, reference in references {
-    every column, report in reports {
-      before.sequence.pairings.has_pair(frame.references[row], frame.reports[column])
-        == before.is_paired(reference.0, report.0)
+) -> Bool {
+  frame.references.size == references.size
+    and frame.reports.size == reports.size
+    and every row, reference in references {
+      every column, report in reports {
+        @sequence.pairings.has_pair(frame.references[row], frame.reports[column])
+          == @is_paired(reference.0, report.0)
+      }
     }
-  }
 }
 
 proof fn counts_agree<A: Exact, B: Exact>(xs: [A], f: fn(A) -> Bool, ys: [B], g: fn(B) -> Bool) {
@@ -154,7 +133,7 @@ proof fn tracks_are_remembered<ReferenceId: Key + Copy + Owned, ReportId: Key + 
 }
 
 // Whether a frame's options are those of these distances.
-spec fn is_measured(frame: Frame, distances: [List<F64>], limit: F64) -> Bool {
+internal spec fn is_measured(frame: Frame, distances: [List<F64>], limit: F64) -> Bool {
   distances.size == frame.options.size and every row, nearby in frame.options {
     distances[row].size == frame.reports.size <= 1 << 56
       and identical(nearby, input.within_limit(distances[row], limit))
@@ -169,69 +148,30 @@ proof fn no_rival_has_more<ReferenceId: Key + Copy + Owned, ReportId: Key + Copy
   frame: Frame,
   matching: Matching,
 ) {
-  require frame.is_valid(),
-    frame.references.size == references.size,
-    frame.reports.size == reports.size
+  require frame.is_valid(), before.finds_pairings(frame, references, reports)
   require is_measured(frame, distances, before.limit)
   require frame.has_most_matches(before.sequence.pairings, matching)
-  require every row, reference in references {
-    every column, report in reports {
-      before.sequence.pairings.has_pair(frame.references[row], frame.reports[column])
-        == before.is_paired(reference.0, report.0)
-    }
-  }
 
   claim before.allows_at_most(matching.size, references, reports, distances)
 }
 
-// Whether `frame` is these objects by their track numbers, and the scorer is `before` with it
-// added.
-internal spec fn Scorer.is_next_by<ReferenceId, ReportId, Reference, Report>(
-  self,
-  frame: Frame,
-  before: Scorer<ReferenceId, ReportId>,
-  references: [(ReferenceId, Reference)],
-  reports: [(ReportId, Report)],
-  distances: [List<F64>],
-) -> Bool {
-  are_numbered(references, frame.references, @reference_ids)
-    and are_numbered(reports, frame.reports, @report_ids)
-    and is_measured(frame, distances, @limit)
-    and before.sequence.can_add(frame, @reference_ids.size, @report_ids.size)
-    and before.sequence.with_frame(frame, @reference_ids.size, @report_ids.size) returns _
-    and identical(
-      before.sequence.with_frame(frame, @reference_ids.size, @report_ids.size),
-      @sequence,
-    )
-}
-
-internal spec fn Scorer.is_next<ReferenceId, ReportId, Reference, Report>(
-  self,
-  before: Scorer<ReferenceId, ReportId>,
-  references: [(ReferenceId, Reference)],
-  reports: [(ReportId, Report)],
-  distances: [List<F64>],
-) -> Bool {
-  @reference_ids.keys() == with_new_ids(before.reference_ids.keys(), references)
-    and @report_ids.keys() == with_new_ids(before.report_ids.keys(), reports)
-    and any frame: Frame { @is_next_by(frame, before, references, reports, distances) }
-}
-
-proof fn duplicates_are_counted<ReferenceId: Key + Copy + Owned, ReportId: Key + Copy + Owned, Report>(
+proof fn duplicates_are_counted<ReferenceId: Key + Copy + Owned, ReportId: Key + Copy + Owned, Reference, Report>(
   scorer: Scorer<ReferenceId, ReportId>,
+  references: [(ReferenceId, Reference)],
   phantoms: [ReportId],
   reports: [(ReportId, Report)],
   distances: [List<F64>],
   frame: Frame,
   matching: Matching,
 ) {
+  require frame.references.size == references.size
   require frame.reports.size == reports.size, matching.row_of.size == reports.size
   require is_measured(frame, distances, scorer.limit)
   require every column, report in reports {
     phantoms.has(report.0) == (matching.row_of[column] is none)
   }
 
-  claim scorer.duplicates_among(phantoms, reports, distances)
+  claim scorer.duplicates_among(references, [], phantoms, reports, distances)
     == frame.duplicates(matching, reports.size)
 
   prove every column in 0..reports.size {

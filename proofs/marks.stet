@@ -47,7 +47,7 @@ proof fn whole_is_described<ReferenceId: Key + Copy + Owned, ReportId: Key + Cop
   described: FrameResult<ReferenceId, ReportId>,
   references: [(ReferenceId, Reference)],
   reports: [(ReportId, Report)],
-  options: [List<Option>],
+  whole: Frame,
   marked: Marks,
   assigned: Matching,
   scored: Scored,
@@ -56,14 +56,14 @@ proof fn whole_is_described<ReferenceId: Key + Copy + Owned, ReportId: Key + Cop
 ) {
   require input.has_distinct_ids(references), input.has_distinct_ids(reports)
   require marked.fits(assigned), assigned.has_shape(references.size, reports.size)
-  require marked.leaves(scored, options, assigned)
+  require marked.leaves(scored, whole, assigned)
   require are_picked(scored_references, references, scored.rows)
   require are_picked(scored_reports, reports, scored.columns)
   require outcome.is_description(
-    described, scored_references, scored_reports, scored.options, scored.matching,
+    described, scored_references, scored_reports, scored.frame.options, scored.matching,
   )
 
-  claim describes_whole(described, references, reports, options, marked, assigned)
+  claim describes_whole(described, references, reports, whole.options, marked, assigned)
 }
 
 proof fn matches_are_measured<ReferenceId: Key + Copy + Owned, ReportId: Key + Copy + Owned, Reference, Report>(
@@ -108,12 +108,7 @@ proof fn near_objects_are_assigned<ReferenceId: Key + Copy + Owned, ReportId: Ke
   require outcome.lists_excuses(excused, reports.size, references, reports, marked, assigned)
   require problem.is_allowed(assigned, whole.options), problem.is_maximal(assigned, whole.options)
   require whole.keeps(before.sequence.pairings, assigned)
-  require every row, reference in references {
-    every column, report in reports {
-      before.sequence.pairings.has_pair(whole.references[row], whole.reports[column])
-        == before.is_paired(reference.0, report.0)
-    }
-  }
+  require before.finds_pairings(whole, references, reports)
 
   claim every excuse in excused {
     if excuse.reference is some(id) {
@@ -146,35 +141,6 @@ proof fn near_objects_are_assigned<ReferenceId: Key + Copy + Owned, ReportId: Ke
           outcome.has_match(described.matches, reference.0, report.0)
         }
       }
-    }
-  }
-}
-
-spec fn are_peeked<Id: Key + Copy + Owned, Value>(
-  objects: [(Id, Value)],
-  tracks: [Size],
-  known: Set<Id>,
-) -> Bool {
-  tracks.size == objects.size and every index, object in objects {
-    tracks[index] == (known.position(object.0) else (known.size + index))
-  }
-}
-
-proof fn peeking_finds_pairings<ReferenceId: Key + Copy + Owned, ReportId: Key + Copy + Owned, Reference, Report>(
-  scorer: Scorer<ReferenceId, ReportId>,
-  references: [(ReferenceId, Reference)],
-  reports: [(ReportId, Report)],
-  whole: Frame,
-) {
-  require input.has_distinct_ids(references), input.has_distinct_ids(reports)
-  require are_peeked(references, whole.references, scorer.reference_ids)
-  require are_peeked(reports, whole.reports, scorer.report_ids)
-
-  claim whole.is_valid()
-  claim every row, reference in references {
-    every column, report in reports {
-      scorer.sequence.pairings.has_pair(whole.references[row], whole.reports[column])
-        == scorer.is_paired(reference.0, report.0)
     }
   }
 }
@@ -213,12 +179,12 @@ proof fn partners_are_counted(partners: [Size?], size: Int) {
 proof fn pairs_are_matches_or_excuses(
   marked: Marks,
   assigned: Matching,
-  options: [List<Option>],
+  whole: Frame,
   scored: Scored,
 ) {
   spec size = assigned.row_of.size
 
-  require marked.fits(assigned), marked.leaves(scored, options, assigned)
+  require marked.fits(assigned), marked.leaves(scored, whole, assigned)
 
   claim assigned.size == scored.matching.size + marked.taken_among(assigned, size)
 
@@ -229,12 +195,6 @@ proof fn pairs_are_matches_or_excuses(
     size,
     column => not marked.excuses(assigned, column) and assigned.row_of.get(column) is some(some(_)),
   )
-}
-
-// How many columns have no match, though some row is within the limit.
-spec fn duplicates_in(options: [List<Option>], matching: Matching) -> Int {
-  range_list(0, matching.row_of.size)
-    .count(column => matching.row_of.get(column) is some(none) and is_near_any(options, column))
 }
 
 proof fn scored_duplicates_are_counted<ReferenceId: Key + Copy + Owned, ReportId: Key + Copy + Owned, Reference, Report>(
@@ -251,25 +211,24 @@ proof fn scored_duplicates_are_counted<ReferenceId: Key + Copy + Owned, ReportId
 ) {
   require marked.fits(assigned), assigned.has_shape(references.size, reports.size)
   require whole.references.size == references.size, whole.reports.size == reports.size
-  require is_measured(whole, distances, scorer.limit),
-    marked.leaves(scored, whole.options, assigned)
+  require is_measured(whole, distances, scorer.limit), marked.leaves(scored, whole, assigned)
   require every row, reference in references { marked.is_ignored[row] == ignored.has(reference.0) }
   require every column, report in reports {
     phantoms.has(report.0) == (assigned.row_of[column] is none and not marked.is_optional[column])
   }
 
-  claim scorer.duplicates_beside(references, ignored, phantoms, reports, distances)
-    == duplicates_in(scored.options, scored.matching)
+  claim scorer.duplicates_among(references, ignored, phantoms, reports, distances)
+    == scored.frame.duplicates(scored.matching, scored.columns.size)
 
   prove every at, column in scored.columns {
-    is_near_any(scored.options, at) == any row, reference in references {
+    is_near_any(scored.frame.options, at) == any row, reference in references {
       not ignored.has(reference.0) and scorer.is_near(distances, row, column)
     }
   }
 
   left_out_adds_nothing(
     scored.columns,
-    at => scored.matching.row_of.get(at) is some(none) and is_near_any(scored.options, at),
+    at => scored.matching.row_of.get(at) is some(none) and is_near_any(scored.frame.options, at),
     reports.size,
     column => {
       reports.get(column) is some(report)

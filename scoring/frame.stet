@@ -1,6 +1,7 @@
 // A frame whose ids have been replaced by track numbers. Tracks are numbered in the order that they
 // first appear, so nothing that's decided from a Frame can depend on what the ids are.
 import ./assignment
+import ./input { has_distinct_ids }
 import ./matching { Matching, paired_rows }
 import ./problem { Option, is_allowed, is_choice, is_largest, is_maximal, offers }
 
@@ -12,42 +13,57 @@ pub data Frame {
   reports: List<Size>,
   // For each row, the columns that are within the limit.
   options: List<List<Option>>,
+  // How many references and reports have been left out of it by their marks.
+  ignored: Size = 0,
+  excused: Size = 0,
 } where options.size == references.size
 
-// Returns each object's track number, which is its id's position in `known`. New ids are added.
-pub fn number_tracks<Id: Key + Copy + Owned, Value>(
-  edit known: Set<Id>,
-  objects: [(Id, Value)],
-) -> List<Size> {
-  claim result.size == objects.size
-  claim every index, object in objects { known.position(object.0) == result[index] }
-  claim every id in old known { known.position(id) == (old known).position(id) }
-  claim known.keys() == with_new_ids((old known).keys(), objects)
-
-  var tracks = List<Size>()
-  for index, object in objects {
-    invariant known.keys() == with_new_ids((old known).keys(), objects[..index])
-    invariant tracks.size == index
-
-    known.add(object.0)
-    tracks.push(known.position(object.0) else panic("it was just added"))
-  }
-
-  tracks
-}
-
-// Returns track numbers for the objects without adding to `known`. A new id gets a number that no
-// known id has, which is good for this frame alone.
+// Returns each object's track number, which is its id's position in `known`. A new id is lent a
+// number that no known id has, until `add_new_tracks` gives it its own.
 pub fn peek_at_tracks<Id: Key + Copy + Owned, Value>(
   known: Set<Id>,
   objects: [(Id, Value)],
 ) -> List<Size> {
-  claim result.size == objects.size
-  claim every index, object in objects {
-    result[index] == (known.position(object.0) else (known.size + index))
-  }
+  claim are_peeked(objects, result, known)
 
   List.filled_by(objects.size, index => known.position(objects[index].0) else (known.size + index))
+}
+
+// Adds the objects' new ids to `known`, and replaces the numbers that they were lent in `tracks`.
+pub fn add_new_tracks<Id: Key + Copy + Owned, Value>(
+  edit known: Set<Id>,
+  objects: [(Id, Value)],
+  edit tracks: List<Size>,
+) {
+  spec is_valid = has_distinct_ids(objects) and are_known_or_lent(objects, old tracks, old known)
+
+  claim tracks.size == old tracks.size
+  claim if is_valid { are_numbered(objects, tracks, known) }
+  claim every id in old known { known.position(id) == (old known).position(id) }
+  claim if is_valid { known.keys() == with_new_ids((old known).keys(), objects) }
+
+  first_lent = known.size
+  for index, object in objects {
+    invariant tracks.size == old tracks.size
+    invariant if is_valid {
+      known.keys() == with_new_ids((old known).keys(), objects[..index])
+    }
+
+    invariant if is_valid {
+      every other, each in objects {
+        if other < index {
+          known.position(each.0) == tracks[other]
+        } else {
+          tracks[other] == (old tracks)[other] and known.has(each.0) == (old known).has(each.0)
+        }
+      }
+    }
+
+    if tracks[index] >= first_lent {
+      tracks[index] = known.size
+      known.add(object.0)
+    }
+  }
 }
 
 // Matches rows with columns. `pairings` is between tracks, and each one that's within the limit is
@@ -169,6 +185,42 @@ pub fn Frame.nearest_rows(self) -> List<Size?> {
   }
 
   nearest
+}
+
+// Whether these are the very numbers that `peek_at_tracks` gives.
+pub spec fn are_peeked<Id: Key + Copy + Owned, Value>(
+  objects: [(Id, Value)],
+  tracks: [Size],
+  known: Set<Id>,
+) -> Bool {
+  tracks.size == objects.size and every index, object in objects {
+    tracks[index] == (known.position(object.0) else (known.size + index))
+  }
+}
+
+// Whether each known id has its own number, and each new one has a number that no known id has.
+pub spec fn are_known_or_lent<Id: Key + Copy + Owned, Value>(
+  objects: [(Id, Value)],
+  tracks: [Size],
+  known: Set<Id>,
+) -> Bool {
+  tracks.size == objects.size and every index, object in objects {
+    if known.position(object.0) is some(track) {
+      tracks[index] == track
+    } else {
+      tracks[index] >= known.size
+    }
+  }
+}
+
+// Whether every id has its own number.
+pub spec fn are_numbered<Id: Key + Copy + Owned, Value>(
+  objects: [(Id, Value)],
+  tracks: [Size],
+  ids: Set<Id>,
+) -> Bool {
+  tracks.size == objects.size
+    and every index, object in objects { ids.position(object.0) == tracks[index] }
 }
 
 // The known ids, followed by the objects' other ids in the order that they appear.

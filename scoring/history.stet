@@ -55,13 +55,7 @@ pub fn History.grow_to(edit self, references: Size) {
 pub fn History.record(edit self, frame: Frame, matching: Matching, swaps: [Swap]) {
   require matching.column_of.size == frame.references.size
 
-  claim @scores.matches == old @scores.matches + matching.size
-  claim @scores.references == old @scores.references + frame.references.size
-  claim @scores.reports == old @scores.reports + frame.reports.size
-  claim @scores.ignored == old @scores.ignored and @scores.excused == old @scores.excused
-
-  claim @scores.duplicates
-    == old @scores.duplicates + frame.duplicates(matching, frame.reports.size)
+  claim @counts_frame(old self, frame, matching)
   claim @references.size == old @references.size
   claim if frame.fits(matching) { @follows(old self, frame, matching, frame.references.size) }
   claim if frame.fits(matching) {
@@ -84,19 +78,6 @@ pub fn History.record(edit self, frame: Frame, matching: Matching, swaps: [Swap]
   for swap in swaps { @add_event(:swap(swap.first, swap.second)) }
   @add_phantom_events(frame, matching)
   @count_objects(frame, matching)
-}
-
-pub fn History.count_left_out(edit self, ignored: Size, excused: Size) {
-  claim identical(self, History {
-    ..old self,
-    scores: Scores { ..old @scores, ignored: @scores.ignored, excused: @scores.excused },
-  })
-
-  claim @scores.ignored == old @scores.ignored + ignored
-  claim @scores.excused == old @scores.excused + excused
-
-  @scores.ignored += ignored
-  @scores.excused += excused
 }
 
 // A row for each reference track, named by the id at its position.
@@ -215,6 +196,8 @@ fn History.count_objects(edit self, frame: Frame, matching: Matching) {
   @scores.matches += matching.size
   @scores.misses += frame.references.size - matching.size
   @scores.phantoms += frame.reports.size - matching.size
+  @scores.ignored += frame.ignored
+  @scores.excused += frame.excused
 }
 
 pub spec fn History.last_report(self, reference: Int) -> Size? {
@@ -269,6 +252,17 @@ pub spec fn History.would_switch(self, row: Int, frame: Frame, matching: Matchin
 
 pub spec fn History.would_rejoin(self, row: Int, frame: Frame) -> Bool {
   frame.references.get(row) is some(track) and @is_lost(track)
+}
+
+// Whether the objects that have been counted since `before` are this frame's.
+pub spec fn History.counts_frame(self, before: History, frame: Frame, matching: Matching) -> Bool {
+  @scores.references == before.scores.references + frame.references.size
+    and @scores.reports == before.scores.reports + frame.reports.size
+    and @scores.matches == before.scores.matches + matching.size
+    and @scores.duplicates
+      == before.scores.duplicates + frame.duplicates(matching, frame.reports.size)
+    and @scores.ignored == before.scores.ignored + frame.ignored
+    and @scores.excused == before.scores.excused + frame.excused
 }
 
 // Whether the switches and breaks since `before` are those of these matched rows.

@@ -1,4 +1,5 @@
 // Decides which reports are excused, and cuts a frame down to the objects that are scored.
+import ./frame { Frame }
 import ./matching { Matching }
 import ./problem { Option }
 
@@ -15,7 +16,7 @@ pub data Scored {
   rows: List<Size>,
   columns: List<Size>,
   // In these, a row or a column is an index in those two lists.
-  options: List<List<Option>>,
+  frame: Frame,
   matching: Matching,
 }
 
@@ -34,8 +35,8 @@ pub fn Marks.is_excused(self, assigned: Matching, column: Size) -> Bool {
 
 // The pairs that are left stay as they were assigned. Assigning them again could settle a tie
 // another way, and make a phantom of an optional report.
-pub fn Marks.leave_out(self, options: [List<Option>], assigned: Matching) -> Scored {
-  claim if @fits(assigned) { @leaves(result, options, assigned) }
+pub fn Marks.leave_out(self, frame: Frame, assigned: Matching) -> Scored {
+  claim if @fits(assigned) { @leaves(result, frame, assigned) }
 
   var rows = List<Size>()
   for row, is_ignored in @is_ignored {
@@ -80,7 +81,15 @@ pub fn Marks.leave_out(self, options: [List<Option>], assigned: Matching) -> Sco
     matching.pair(new_row, new_columns[column] else panic("a match isn't excused"))
   }
 
-  Scored { rows, columns, options: rows.map(row => renumber(options[row], new_columns)), matching }
+  rest = Frame {
+    references: rows.map(row => frame.references[row]),
+    reports: columns.map(column => frame.reports[column]),
+    options: rows.map(row => renumber(frame.options[row], new_columns)),
+    ignored: frame.references.size - rows.size,
+    excused: frame.reports.size - columns.size,
+  }
+
+  Scored { rows, columns, frame: rest, matching }
 }
 
 // The options whose columns are left, under their new numbers.
@@ -131,16 +140,12 @@ pub spec fn Marks.taken_among(self, assigned: Matching, columns: Int) -> Int {
 }
 
 // Whether `scored` is the frame without its ignored rows and excused columns.
-pub spec fn Marks.leaves(
-  self,
-  scored: Scored,
-  options: [List<Option>],
-  assigned: Matching,
-) -> Bool {
+pub spec fn Marks.leaves(self, scored: Scored, frame: Frame, assigned: Matching) -> Bool {
   @leaves_rows(scored.rows)
     and @leaves_columns(scored.columns, assigned)
     and scored.has_pairs_of(assigned)
-    and scored.has_options_of(options)
+    and scored.has_tracks_of(frame)
+    and scored.has_options_of(frame.options)
 }
 
 pub spec fn Marks.leaves_rows(self, rows: [Size]) -> Bool {
@@ -177,15 +182,24 @@ pub spec fn Scored.has_pairs_of(self, assigned: Matching) -> Bool {
     }
 }
 
+pub spec fn Scored.has_tracks_of(self, frame: Frame) -> Bool {
+  @frame.references.size == @rows.size
+    and @frame.reports.size == @columns.size
+    and @frame.ignored == frame.references.size - @rows.size
+    and @frame.excused == frame.reports.size - @columns.size
+    and (every new_row, row in @rows { frame.references.get(row) == @frame.references[new_row] })
+    and every index, column in @columns { frame.reports.get(column) == @frame.reports[index] }
+}
+
 pub spec fn Scored.has_options_of(self, options: [List<Option>]) -> Bool {
-  @options.size == @rows.size and every new_row, row in @rows {
+  @frame.options.size == @rows.size and every new_row, row in @rows {
     row < options.size
-      and (every kept in @options[new_row] {
+      and (every kept in @frame.options[new_row] {
         any option in options[row] { @renumbers(option, kept) }
       })
       and every option in options[row] {
         if @columns.has(option.column) {
-          any kept in @options[new_row] { @renumbers(option, kept) }
+          any kept in @frame.options[new_row] { @renumbers(option, kept) }
         }
       }
   }
