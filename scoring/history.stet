@@ -76,7 +76,7 @@ pub fn History.record(edit self, frame: Frame, matching: Matching, swaps: [Swap]
   }
 
   for swap in swaps { @add_event(:swap(swap.first, swap.second)) }
-  @add_phantom_events(frame, matching)
+  if matching.size < matching.row_of.size { @add_phantom_events(frame, matching) }
   @count_objects(frame, matching)
 }
 
