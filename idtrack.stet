@@ -14,7 +14,7 @@ import ./scoring/frame {
   with_new_ids,
 }
 import ./scoring/input
-import ./scoring/marks { Marks, Scored, flags, is_rising }
+import ./scoring/marks { Marks, Trimmed, flags, is_rising }
 import ./scoring/matching { Matching, paired_rows }
 import ./scoring/outcome
 import ./scoring/problem { Option }

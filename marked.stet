@@ -173,49 +173,22 @@ pub fn Scorer.add_marked_frame<ReferenceId, ReportId, Reference, Report, E>(
   }
 
   options = input.check_and_measure(references, reports, @limit, distance)
-  whole = @peek_at_frame(references, reports, options)
-  marked = Marks { is_ignored: flags(references, ignored), is_optional: flags(reports, optional) }
-  assigned = whole.match_objects(@sequence.pairings, marked.is_ignored)
-  excused = outcome.describe_excuses(references, reports, marked, assigned)
-  scored = marked.leave_out(whole, assigned)
-  scored_references = pick_ids(references, scored.rows)
-  scored_reports = pick_ids(reports, scored.columns)
+  frame = @peek_at_frame(references, reports, options)
+  marks = Marks { is_ignored: flags(references, ignored), is_optional: flags(reports, optional) }
+  assigned = frame.match_objects(@sequence.pairings, marks.is_ignored)
 
-  spec left = scored
-  described = @record(scored_references, scored_reports, scored.frame, scored.matching)
-  spec step = Step { whole, marked, assigned, scored: left, scored_references, scored_reports }
+  excused = outcome.describe_excuses(references, reports, marks, assigned)
+  trimmed = marks.leave_out(frame, assigned)
+  kept_references = pick_ids(references, trimmed.rows)
+  kept_reports = pick_ids(reports, trimmed.columns)
+  spec step = Step { frame, marks, assigned, excused, trimmed, kept_references, kept_reports }
+  described = @record(kept_references, kept_reports, trimmed.frame, trimmed.matching)
 
-  prove step.cuts_down(old self, references, reports, distances, ignored, optional)
-  proof whole_is_described(
-    described, references, reports, whole, marked, assigned, left, scored_references,
-    scored_reports,
-  )
-  proof counts_agree(
-    references,
-    reference => ignored.has(reference.0),
-    marked.is_ignored,
-    flag => flag,
-  )
-  proof no_rival_has_more(old self, references, reports, distances, whole, assigned)
-  proof matches_are_measured(
-    described, references, reports, distances, @limit, whole, marked, assigned,
-  )
-  proof near_objects_are_assigned(
-    old self,
-    described,
-    excused,
-    references,
-    reports,
-    distances,
-    whole,
-    marked,
-    assigned,
-  )
-  proof pairs_are_matches_or_excuses(marked, assigned, whole, left)
-  proof scored_duplicates_are_counted(
-    self, references, ignored, described.phantoms, reports, distances, whole, marked, assigned,
-    left,
-  )
+  proof {
+    objects_are_accounted_for(step, references, reports, ignored, described)
+    distances_are_respected(step, old self, references, reports, ignored, distances, described)
+    prove step.cuts_down(old self, references, reports, distances, ignored, optional)
+  }
 
   FrameResult { matches, misses, phantoms } = take described
   MarkedFrameResult { matches, misses, phantoms, excused }

@@ -169,13 +169,7 @@ fn add_marked_to_both(
         marks.ignored,
         marks.optional,
       )
-          and plain.has_recorded(
-            old plain,
-            one.scored_references,
-            one.scored_reports,
-            one.scored.frame,
-            one.scored.matching,
-          )
+          and one.leads_to(plain, old plain)
           and other.cuts_down(
             old renamed,
             frame.references,
@@ -184,18 +178,12 @@ fn add_marked_to_both(
             marks.ignored,
             optional,
           )
-          and renamed.has_recorded(
-            old renamed,
-            other.scored_references,
-            other.scored_reports,
-            other.scored.frame,
-            other.scored.matching,
-          ) {
+          and other.leads_to(renamed, old renamed) {
         is_renamed(renamed, plain, names)
       }
     }
   } by {
-    both_score_the_same_objects(
+    both_trim_alike(
       old plain,
       one,
       old renamed,
@@ -212,11 +200,11 @@ fn add_marked_to_both(
       plain,
       old renamed,
       renamed,
-      one.scored_references,
-      one.scored_reports,
-      other.scored_reports,
-      one.scored.frame,
-      one.scored.matching,
+      one.kept_references,
+      one.kept_reports,
+      other.kept_reports,
+      one.trimmed.frame,
+      one.trimmed.matching,
       names,
     )
   }
@@ -256,7 +244,7 @@ proof fn both_peek_alike(
 }
 
 // Both scorers find the same pairings and the same marks, and so leave out the same objects.
-proof fn both_score_the_same_objects(
+proof fn both_trim_alike(
   plain: Scorer<Text, Size>,
   one: Step<Text, Size>,
   renamed: Scorer<Text, Size>,
@@ -279,14 +267,14 @@ proof fn both_score_the_same_objects(
   )
   require other.cuts_down(renamed, frame.references, reports, distances, marks.ignored, optional)
 
-  claim identical(one.scored, other.scored)
-  claim identical(one.scored_references, other.scored_references)
-  claim are_renamed_objects(other.scored_reports, one.scored_reports, names)
+  claim identical(one.trimmed, other.trimmed)
+  claim identical(one.kept_references, other.kept_references)
+  claim are_renamed_objects(other.kept_reports, one.kept_reports, names)
 
-  both_peek_alike(plain, one.whole, renamed, other.whole, frame, reports, distances, names)
-  prove identical(one.marked.is_ignored, other.marked.is_ignored)
-  prove identical(one.marked.is_optional, other.marked.is_optional)
-  prove identical(one.marked, other.marked)
+  both_peek_alike(plain, one.frame, renamed, other.frame, frame, reports, distances, names)
+  prove identical(one.marks.is_ignored, other.marks.is_ignored)
+  prove identical(one.marks.is_optional, other.marks.is_optional)
+  prove identical(one.marks, other.marks)
   prove identical(one.assigned, other.assigned)
 }
 

@@ -1,4 +1,4 @@
-// Carries what's proved about the scored part of a frame over to the whole of it.
+// Carries what's proved about the trimmed part of a marked frame over to the whole of it.
 part of idtrack
 
 spec fn are_picked<Id: Key + Copy + Owned, Value>(
@@ -11,77 +11,106 @@ spec fn are_picked<Id: Key + Copy + Owned, Value>(
   }
 }
 
-// Whether `described` has the matches, misses and phantoms of a whole frame's assignment.
-spec fn describes_whole<ReferenceId: Key + Copy + Owned, ReportId: Key + Copy + Owned, Reference, Report>(
-  described: FrameResult<ReferenceId, ReportId>,
+// Whether the step's trimmed frame is what its marks leave of these objects.
+spec fn Step.trims<ReferenceId, ReportId, Reference, Report>(
+  self,
   references: [(ReferenceId, Reference)],
   reports: [(ReportId, Report)],
-  options: [List<Option>],
-  marked: Marks,
-  assigned: Matching,
 ) -> Bool {
-  marked.fits(assigned)
-    and assigned.has_shape(references.size, reports.size)
+  @marks.fits(@assigned)
+    and @assigned.has_shape(references.size, reports.size)
+    and @marks.leaves(@trimmed, @frame, @assigned)
+    and are_picked(@kept_references, references, @trimmed.rows)
+    and are_picked(@kept_reports, reports, @trimmed.columns)
+}
+
+// Whether `described` has the matches, misses and phantoms of the whole frame's assignment.
+spec fn Step.is_described<ReferenceId, ReportId, Reference, Report>(
+  self,
+  references: [(ReferenceId, Reference)],
+  reports: [(ReportId, Report)],
+  described: FrameResult<ReferenceId, ReportId>,
+) -> Bool {
+  @marks.fits(@assigned)
+    and @assigned.has_shape(references.size, reports.size)
     and (every found in described.matches {
       any row in 0..references.size {
-        not marked.is_ignored[row]
-          and outcome.describes(found, row, references, reports, options, assigned)
+        not @marks.is_ignored[row]
+          and outcome.describes(found, row, references, reports, @frame.options, @assigned)
       }
     })
     and (every row, reference in references {
-      if assigned.column_of[row] is some(column) and not marked.is_ignored[row] {
+      if @assigned.column_of[row] is some(column) and not @marks.is_ignored[row] {
         outcome.has_match(described.matches, reference.0, reports[column].0)
       }
     })
     and (every row, reference in references {
       described.misses.has(reference.0)
-        == (assigned.column_of[row] is none and not marked.is_ignored[row])
+        == (@assigned.column_of[row] is none and not @marks.is_ignored[row])
     })
     and every column, report in reports {
       described.phantoms.has(report.0)
-        == (assigned.row_of[column] is none and not marked.is_optional[column])
+        == (@assigned.row_of[column] is none and not @marks.is_optional[column])
     }
 }
 
-proof fn whole_is_described<ReferenceId: Key + Copy + Owned, ReportId: Key + Copy + Owned, Reference, Report>(
-  described: FrameResult<ReferenceId, ReportId>,
+// This needs no distances, so a user's claim can rest on it whatever their distance function does.
+proof fn objects_are_accounted_for<ReferenceId: Key + Copy + Owned, ReportId: Key + Copy + Owned, Reference, Report>(
+  step: Step<ReferenceId, ReportId>,
   references: [(ReferenceId, Reference)],
   reports: [(ReportId, Report)],
-  whole: Frame,
-  marked: Marks,
-  assigned: Matching,
-  scored: Scored,
-  scored_references: [(ReferenceId, Size)],
-  scored_reports: [(ReportId, Size)],
+  ignored: [ReferenceId],
+  described: FrameResult<ReferenceId, ReportId>,
 ) {
   require input.has_distinct_ids(references), input.has_distinct_ids(reports)
-  require marked.fits(assigned), assigned.has_shape(references.size, reports.size)
-  require marked.leaves(scored, whole, assigned)
-  require are_picked(scored_references, references, scored.rows)
-  require are_picked(scored_reports, reports, scored.columns)
+  require step.trims(references, reports), are_flags(step.marks.is_ignored, references, ignored)
   require outcome.is_description(
-    described, scored_references, scored_reports, scored.frame.options, scored.matching,
+    described, step.kept_references, step.kept_reports, step.trimmed.frame.options,
+    step.trimmed.matching,
   )
 
-  claim describes_whole(described, references, reports, whole.options, marked, assigned)
+  claim step.is_described(references, reports, described)
+  claim references.count(reference => ignored.has(reference.0))
+    == step.marks.is_ignored.count(flag => flag)
+
+  claim step.assigned.size
+    == step.trimmed.matching.size + step.marks.taken_among(step.assigned, reports.size)
+
+  counts_agree(
+    references,
+    reference => ignored.has(reference.0),
+    step.marks.is_ignored,
+    flag => flag,
+  )
+  pairs_are_matches_or_excuses(step.marks, step.frame, step.assigned, step.trimmed)
 }
 
-proof fn matches_are_measured<ReferenceId: Key + Copy + Owned, ReportId: Key + Copy + Owned, Reference, Report>(
-  described: FrameResult<ReferenceId, ReportId>,
+// All that `add_marked_frame` claims about what is and isn't within the limit.
+proof fn distances_are_respected<ReferenceId: Key + Copy + Owned, ReportId: Key + Copy + Owned, Reference, Report>(
+  step: Step<ReferenceId, ReportId>,
+  before: Scorer<ReferenceId, ReportId>,
   references: [(ReferenceId, Reference)],
   reports: [(ReportId, Report)],
+  ignored: [ReferenceId],
   distances: [List<F64>],
-  limit: F64,
-  whole: Frame,
-  marked: Marks,
-  assigned: Matching,
+  described: FrameResult<ReferenceId, ReportId>,
 ) {
-  require whole.references.size == references.size, whole.reports.size == reports.size
-  require is_measured(whole, distances, limit)
-  require describes_whole(described, references, reports, whole.options, marked, assigned)
+  spec frame = step.frame
+  spec assigned = step.assigned
+
+  require step.trims(references, reports), are_flags(step.marks.is_ignored, references, ignored)
+  require step.is_described(references, reports, described)
+  require outcome.lists_excuses(
+    step.excused, reports.size, references, reports, step.marks, assigned,
+  )
+  require frame.is_valid(), before.finds_pairings(frame, references, reports)
+  require is_measured(frame, distances, before.limit)
+  require problem.is_allowed(assigned, frame.options), problem.is_maximal(assigned, frame.options)
+  require frame.keeps(before.sequence.pairings, assigned),
+    frame.has_most_matches(before.sequence.pairings, assigned)
 
   claim every found in described.matches {
-    input.is_within(found.distance, limit) and any row, reference in references {
+    input.is_within(found.distance, before.limit) and any row, reference in references {
       any column, report in reports {
         found.reference == reference.0
           and found.report == report.0
@@ -89,32 +118,12 @@ proof fn matches_are_measured<ReferenceId: Key + Copy + Owned, ReportId: Key + C
       }
     }
   }
-}
 
-proof fn near_objects_are_assigned<ReferenceId: Key + Copy + Owned, ReportId: Key + Copy + Owned, Reference, Report>(
-  before: Scorer<ReferenceId, ReportId>,
-  described: FrameResult<ReferenceId, ReportId>,
-  excused: List<Excuse<ReferenceId, ReportId>>,
-  references: [(ReferenceId, Reference)],
-  reports: [(ReportId, Report)],
-  distances: [List<F64>],
-  whole: Frame,
-  marked: Marks,
-  assigned: Matching,
-) {
-  require whole.references.size == references.size, whole.reports.size == reports.size
-  require is_measured(whole, distances, before.limit)
-  require describes_whole(described, references, reports, whole.options, marked, assigned)
-  require outcome.lists_excuses(excused, reports.size, references, reports, marked, assigned)
-  require problem.is_allowed(assigned, whole.options), problem.is_maximal(assigned, whole.options)
-  require whole.keeps(before.sequence.pairings, assigned)
-  require before.finds_pairings(whole, references, reports)
-
-  claim every excuse in excused {
+  claim every excuse in step.excused {
     if excuse.reference is some(id) {
       any row, reference in references {
         any column, report in reports {
-          marked.is_ignored[row]
+          step.marks.is_ignored[row]
             and id == reference.0
             and excuse.report == report.0
             and input.is_within(distances[row][column], before.limit)
@@ -126,7 +135,7 @@ proof fn near_objects_are_assigned<ReferenceId: Key + Copy + Owned, ReportId: Ke
   claim every row, reference in references {
     every column, report in reports {
       if input.is_within(distances[row][column], before.limit) {
-        outcome.has_assigned_either(described.matches, excused, reference.0, report.0)
+        outcome.has_assigned_either(described.matches, step.excused, reference.0, report.0)
       }
     }
   }
@@ -135,14 +144,81 @@ proof fn near_objects_are_assigned<ReferenceId: Key + Copy + Owned, ReportId: Ke
     every column, report in reports {
       if before.is_paired(reference.0, report.0)
           and input.is_within(distances[row][column], before.limit) {
-        if marked.is_ignored[row] {
-          outcome.has_excuse_by(excused, reference.0, report.0)
+        if step.marks.is_ignored[row] {
+          outcome.has_excuse_by(step.excused, reference.0, report.0)
         } else {
           outcome.has_match(described.matches, reference.0, report.0)
         }
       }
     }
   }
+
+  claim before.allows_at_most(assigned.size, references, reports, distances)
+  claim before.duplicates_among(references, ignored, described.phantoms, reports, distances)
+    == step.trimmed.frame.duplicates(step.trimmed.matching, step.trimmed.columns.size)
+
+  no_rival_has_more(before, references, reports, distances, frame, assigned)
+  trimming_keeps_duplicates(step, before, references, reports, ignored, distances, described)
+}
+
+proof fn trimming_keeps_duplicates<ReferenceId: Key + Copy + Owned, ReportId: Key + Copy + Owned, Reference, Report>(
+  step: Step<ReferenceId, ReportId>,
+  scorer: Scorer<ReferenceId, ReportId>,
+  references: [(ReferenceId, Reference)],
+  reports: [(ReportId, Report)],
+  ignored: [ReferenceId],
+  distances: [List<F64>],
+  described: FrameResult<ReferenceId, ReportId>,
+) {
+  spec trimmed = step.trimmed
+
+  require step.trims(references, reports), are_flags(step.marks.is_ignored, references, ignored)
+  require step.is_described(references, reports, described)
+  require step.frame.references.size == references.size, step.frame.reports.size == reports.size
+  require is_measured(step.frame, distances, scorer.limit)
+
+  claim scorer.duplicates_among(references, ignored, described.phantoms, reports, distances)
+    == trimmed.frame.duplicates(trimmed.matching, trimmed.columns.size)
+
+  prove every at, column in trimmed.columns {
+    is_near_any(trimmed.frame.options, at) == any row, reference in references {
+      not ignored.has(reference.0) and scorer.is_near(distances, row, column)
+    }
+  }
+
+  left_out_adds_nothing(
+    trimmed.columns,
+    at => trimmed.matching.row_of.get(at) is some(none) and is_near_any(trimmed.frame.options, at),
+    reports.size,
+    column => {
+      reports.get(column) is some(report)
+        and described.phantoms.has(report.0)
+        and any row, reference in references {
+          not ignored.has(reference.0) and scorer.is_near(distances, row, column)
+        }
+    },
+  )
+}
+
+proof fn pairs_are_matches_or_excuses(
+  marks: Marks,
+  frame: Frame,
+  assigned: Matching,
+  trimmed: Trimmed,
+) {
+  spec size = assigned.row_of.size
+
+  require marks.fits(assigned), marks.leaves(trimmed, frame, assigned)
+
+  claim assigned.size == trimmed.matching.size + marks.taken_among(assigned, size)
+
+  partners_are_counted(trimmed.matching.row_of, trimmed.columns.size)
+  left_out_adds_nothing(
+    trimmed.columns,
+    at => trimmed.matching.row_of.get(at) is some(some(_)),
+    size,
+    column => not marks.excuses(assigned, column) and assigned.row_of.get(column) is some(some(_)),
+  )
 }
 
 // Counting among some of the indexes gives the same number, if none of the others would count.
@@ -174,68 +250,4 @@ proof fn partners_are_counted(partners: [Size?], size: Int) {
 
   claim partners[..size].count(partner => partner is not none)
     == range_list(0, size).count(index => partners.get(index) is some(some(_)))
-}
-
-proof fn pairs_are_matches_or_excuses(
-  marked: Marks,
-  assigned: Matching,
-  whole: Frame,
-  scored: Scored,
-) {
-  spec size = assigned.row_of.size
-
-  require marked.fits(assigned), marked.leaves(scored, whole, assigned)
-
-  claim assigned.size == scored.matching.size + marked.taken_among(assigned, size)
-
-  partners_are_counted(scored.matching.row_of, scored.columns.size)
-  left_out_adds_nothing(
-    scored.columns,
-    at => scored.matching.row_of.get(at) is some(some(_)),
-    size,
-    column => not marked.excuses(assigned, column) and assigned.row_of.get(column) is some(some(_)),
-  )
-}
-
-proof fn scored_duplicates_are_counted<ReferenceId: Key + Copy + Owned, ReportId: Key + Copy + Owned, Reference, Report>(
-  scorer: Scorer<ReferenceId, ReportId>,
-  references: [(ReferenceId, Reference)],
-  ignored: [ReferenceId],
-  phantoms: [ReportId],
-  reports: [(ReportId, Report)],
-  distances: [List<F64>],
-  whole: Frame,
-  marked: Marks,
-  assigned: Matching,
-  scored: Scored,
-) {
-  require marked.fits(assigned), assigned.has_shape(references.size, reports.size)
-  require whole.references.size == references.size, whole.reports.size == reports.size
-  require is_measured(whole, distances, scorer.limit), marked.leaves(scored, whole, assigned)
-  require every row, reference in references { marked.is_ignored[row] == ignored.has(reference.0) }
-  require every column, report in reports {
-    phantoms.has(report.0) == (assigned.row_of[column] is none and not marked.is_optional[column])
-  }
-
-  claim scorer.duplicates_among(references, ignored, phantoms, reports, distances)
-    == scored.frame.duplicates(scored.matching, scored.columns.size)
-
-  prove every at, column in scored.columns {
-    is_near_any(scored.frame.options, at) == any row, reference in references {
-      not ignored.has(reference.0) and scorer.is_near(distances, row, column)
-    }
-  }
-
-  left_out_adds_nothing(
-    scored.columns,
-    at => scored.matching.row_of.get(at) is some(none) and is_near_any(scored.frame.options, at),
-    reports.size,
-    column => {
-      reports.get(column) is some(report)
-        and phantoms.has(report.0)
-        and any row, reference in references {
-          not ignored.has(reference.0) and scorer.is_near(distances, row, column)
-        }
-    },
-  )
 }

@@ -94,12 +94,13 @@ internal spec fn Scorer.is_next_by<ReferenceId, ReportId, Reference, Report>(
 
 // What `add_marked_frame` works out on its way.
 internal data Step<ReferenceId: Key + Copy + Owned, ReportId: Key + Copy + Owned> {
-  whole: Frame,
-  marked: Marks,
+  frame: Frame,
+  marks: Marks,
   assigned: Matching,
-  scored: Scored,
-  scored_references: List<(ReferenceId, Size)>,
-  scored_reports: List<(ReportId, Size)>,
+  excused: List<Excuse<ReferenceId, ReportId>>,
+  trimmed: Trimmed,
+  kept_references: List<(ReferenceId, Size)>,
+  kept_reports: List<(ReportId, Size)>,
 }
 
 // Whether the step is how `before` assigns these objects, and picks the ones to score.
@@ -114,16 +115,16 @@ internal spec fn Step.cuts_down<ReferenceId, ReportId, Reference, Report>(
 ) -> Bool {
   opaque
 
-  before.is_peek(@whole, references, reports)
-    and is_measured(@whole, distances, before.limit)
-    and are_flags(@marked.is_ignored, references, ignored)
-    and are_flags(@marked.is_optional, reports, optional)
-    and @whole.match_objects(before.sequence.pairings, @marked.is_ignored) returns _
-    and identical(@whole.match_objects(before.sequence.pairings, @marked.is_ignored), @assigned)
-    and @marked.leave_out(@whole, @assigned) returns _
-    and identical(@marked.leave_out(@whole, @assigned), @scored)
-    and are_picked(@scored_references, references, @scored.rows)
-    and are_picked(@scored_reports, reports, @scored.columns)
+  before.is_peek(@frame, references, reports)
+    and is_measured(@frame, distances, before.limit)
+    and are_flags(@marks.is_ignored, references, ignored)
+    and are_flags(@marks.is_optional, reports, optional)
+    and @frame.match_objects(before.sequence.pairings, @marks.is_ignored) returns _
+    and identical(@frame.match_objects(before.sequence.pairings, @marks.is_ignored), @assigned)
+    and @marks.leave_out(@frame, @assigned) returns _
+    and identical(@marks.leave_out(@frame, @assigned), @trimmed)
+    and are_picked(@kept_references, references, @trimmed.rows)
+    and are_picked(@kept_reports, reports, @trimmed.columns)
 }
 
 spec fn are_flags<Id: Key + Copy + Owned, Value>(
@@ -135,6 +136,16 @@ spec fn are_flags<Id: Key + Copy + Owned, Value>(
     and every index, object in objects { flagged[index] == marked.has(object.0) }
 }
 
+// Whether `after` is `before`, with the objects that the step kept recorded.
+internal spec fn Step.leads_to(
+  self,
+  after: Scorer<ReferenceId, ReportId>,
+  before: Scorer<ReferenceId, ReportId>,
+) -> Bool {
+  after.has_recorded(before, @kept_references, @kept_reports, @trimmed.frame, @trimmed.matching)
+}
+
+// Whether the scorer is what `add_marked_frame` makes of `before`.
 internal spec fn Scorer.is_next_marked<ReferenceId, ReportId, Reference, Report>(
   self,
   before: Scorer<ReferenceId, ReportId>,
@@ -146,9 +157,6 @@ internal spec fn Scorer.is_next_marked<ReferenceId, ReportId, Reference, Report>
 ) -> Bool {
   any step: Step<ReferenceId, ReportId> {
     step.cuts_down(before, references, reports, distances, ignored, optional)
-      and @has_recorded(
-        before, step.scored_references, step.scored_reports, step.scored.frame,
-        step.scored.matching,
-      )
+      and step.leads_to(self, before)
   }
 }

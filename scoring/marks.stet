@@ -11,7 +11,7 @@ pub data Marks {
 }
 
 // What's left of a frame without its ignored references and excused reports.
-pub data Scored {
+pub data Trimmed {
   // The whole frame's rows and columns that are left, in order.
   rows: List<Size>,
   columns: List<Size>,
@@ -35,7 +35,7 @@ pub fn Marks.is_excused(self, assigned: Matching, column: Size) -> Bool {
 
 // The pairs that are left stay as they were assigned. Assigning them again could settle a tie
 // another way, and make a phantom of an optional report.
-pub fn Marks.leave_out(self, frame: Frame, assigned: Matching) -> Scored {
+pub fn Marks.leave_out(self, frame: Frame, assigned: Matching) -> Trimmed {
   claim if @fits(assigned) { @leaves(result, frame, assigned) }
 
   var rows = List<Size>()
@@ -89,7 +89,7 @@ pub fn Marks.leave_out(self, frame: Frame, assigned: Matching) -> Scored {
     excused: frame.reports.size - columns.size,
   }
 
-  Scored { rows, columns, frame: rest, matching }
+  Trimmed { rows, columns, frame: rest, matching }
 }
 
 // The options whose columns are left, under their new numbers.
@@ -139,13 +139,13 @@ pub spec fn Marks.taken_among(self, assigned: Matching, columns: Int) -> Int {
     .count(column => @excuses(assigned, column) and assigned.row_of.get(column) is some(some(_)))
 }
 
-// Whether `scored` is the frame without its ignored rows and excused columns.
-pub spec fn Marks.leaves(self, scored: Scored, frame: Frame, assigned: Matching) -> Bool {
-  @leaves_rows(scored.rows)
-    and @leaves_columns(scored.columns, assigned)
-    and scored.has_pairs_of(assigned)
-    and scored.has_tracks_of(frame)
-    and scored.has_options_of(frame.options)
+// Whether `trimmed` is the frame without its ignored rows and excused columns.
+pub spec fn Marks.leaves(self, trimmed: Trimmed, frame: Frame, assigned: Matching) -> Bool {
+  @leaves_rows(trimmed.rows)
+    and @leaves_columns(trimmed.columns, assigned)
+    and trimmed.has_pairs_of(assigned)
+    and trimmed.has_tracks_of(frame)
+    and trimmed.has_options_of(frame.options)
 }
 
 pub spec fn Marks.leaves_rows(self, rows: [Size]) -> Bool {
@@ -168,7 +168,7 @@ pub spec fn Marks.leaves_columns(self, columns: [Size], assigned: Matching) -> B
     }
 }
 
-pub spec fn Scored.has_pairs_of(self, assigned: Matching) -> Bool {
+pub spec fn Trimmed.has_pairs_of(self, assigned: Matching) -> Bool {
   @matching.has_shape(@rows.size, @columns.size)
     and (every new_row, row in @rows {
       if @matching.column_of[new_row] is some(index) {
@@ -182,7 +182,7 @@ pub spec fn Scored.has_pairs_of(self, assigned: Matching) -> Bool {
     }
 }
 
-pub spec fn Scored.has_tracks_of(self, frame: Frame) -> Bool {
+pub spec fn Trimmed.has_tracks_of(self, frame: Frame) -> Bool {
   @frame.references.size == @rows.size
     and @frame.reports.size == @columns.size
     and @frame.ignored == frame.references.size - @rows.size
@@ -191,7 +191,7 @@ pub spec fn Scored.has_tracks_of(self, frame: Frame) -> Bool {
     and every index, column in @columns { frame.reports.get(column) == @frame.reports[index] }
 }
 
-pub spec fn Scored.has_options_of(self, options: [List<Option>]) -> Bool {
+pub spec fn Trimmed.has_options_of(self, options: [List<Option>]) -> Bool {
   @frame.options.size == @rows.size and every new_row, row in @rows {
     row < options.size
       and (every kept in @frame.options[new_row] {
@@ -205,7 +205,7 @@ pub spec fn Scored.has_options_of(self, options: [List<Option>]) -> Bool {
   }
 }
 
-pub spec fn Scored.renumbers(self, option: Option, kept: Option) -> Bool {
+pub spec fn Trimmed.renumbers(self, option: Option, kept: Option) -> Bool {
   kept.column < @columns.size
     and @columns[kept.column] == option.column
     and identical(option.cost, kept.cost)
