@@ -188,9 +188,14 @@ pub fn Scorer.add_frame<ReferenceId, ReportId, Reference, Report, E>(
   spec peeked = frame
   described = @record(references, reports, frame, matching)
 
-  proof no_rival_has_more(old self, references, reports, distances, peeked, matching)
-  proof duplicates_are_counted(
-    self, references, described.phantoms, reports, distances, peeked, matching,
+  proof matches_respect_distances(
+    old self,
+    references,
+    reports,
+    distances,
+    peeked,
+    matching,
+    described,
   )
   described
 }

@@ -186,7 +186,7 @@ pub fn Scorer.add_marked_frame<ReferenceId, ReportId, Reference, Report, E>(
 
   proof {
     objects_are_accounted_for(step, references, reports, ignored, described)
-    distances_are_respected(step, old self, references, reports, ignored, distances, described)
+    step_respects_distances(step, old self, references, reports, ignored, distances, described)
     prove step.cuts_down(old self, references, reports, distances, ignored, optional)
   }
 

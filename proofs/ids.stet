@@ -140,6 +140,44 @@ internal spec fn is_measured(frame: Frame, distances: [List<F64>], limit: F64) -
   }
 }
 
+// What both calls know once they've measured these objects and assigned them.
+spec fn Scorer.has_assigned<ReferenceId, ReportId, Reference, Report>(
+  self,
+  references: [(ReferenceId, Reference)],
+  reports: [(ReportId, Report)],
+  distances: [List<F64>],
+  frame: Frame,
+  matching: Matching,
+) -> Bool {
+  frame.is_valid()
+    and @finds_pairings(frame, references, reports)
+    and is_measured(frame, distances, @limit)
+    and problem.is_allowed(matching, frame.options)
+    and problem.is_maximal(matching, frame.options)
+    and frame.keeps(@sequence.pairings, matching)
+    and frame.has_most_matches(@sequence.pairings, matching)
+}
+
+// Whether each match is within the limit, and has the distance of its two objects.
+spec fn have_distances<ReferenceId: Equal, ReportId: Equal, Reference, Report>(
+  matches: [Match<ReferenceId, ReportId>],
+  references: [(ReferenceId, Reference)],
+  reports: [(ReportId, Report)],
+  distances: [List<F64>],
+  limit: F64,
+) -> Bool {
+  every found in matches {
+    input.is_within(found.distance, limit) and any row, reference in references {
+      any column, report in reports {
+        found.reference == reference.0
+          and found.report == report.0
+          and distances.get(row)?.get(column) is some(distance)
+          and identical(found.distance, distance)
+      }
+    }
+  }
+}
+
 proof fn no_rival_has_more<ReferenceId: Key + Copy + Owned, ReportId: Key + Copy + Owned, Reference, Report>(
   before: Scorer<ReferenceId, ReportId>,
   references: [(ReferenceId, Reference)],
@@ -148,34 +186,49 @@ proof fn no_rival_has_more<ReferenceId: Key + Copy + Owned, ReportId: Key + Copy
   frame: Frame,
   matching: Matching,
 ) {
-  require frame.is_valid(), before.finds_pairings(frame, references, reports)
-  require is_measured(frame, distances, before.limit)
-  require frame.has_most_matches(before.sequence.pairings, matching)
+  require before.has_assigned(references, reports, distances, frame, matching)
 
   claim before.allows_at_most(matching.size, references, reports, distances)
 }
 
-proof fn duplicates_are_counted<ReferenceId: Key + Copy + Owned, ReportId: Key + Copy + Owned, Reference, Report>(
-  scorer: Scorer<ReferenceId, ReportId>,
+// All that `add_frame` claims about what is and isn't within the limit.
+proof fn matches_respect_distances<ReferenceId: Key + Copy + Owned, ReportId: Key + Copy + Owned, Reference, Report>(
+  before: Scorer<ReferenceId, ReportId>,
   references: [(ReferenceId, Reference)],
-  phantoms: [ReportId],
   reports: [(ReportId, Report)],
   distances: [List<F64>],
   frame: Frame,
   matching: Matching,
+  described: FrameResult<ReferenceId, ReportId>,
 ) {
-  require frame.references.size == references.size
-  require frame.reports.size == reports.size, matching.row_of.size == reports.size
-  require is_measured(frame, distances, scorer.limit)
-  require every column, report in reports {
-    phantoms.has(report.0) == (matching.row_of[column] is none)
+  require outcome.is_description(described, references, reports, frame.options, matching)
+  require before.has_assigned(references, reports, distances, frame, matching)
+
+  claim have_distances(described.matches, references, reports, distances, before.limit)
+  claim every row, reference in references {
+    every column, report in reports {
+      if input.is_within(distances[row][column], before.limit) {
+        not (described.misses.has(reference.0) and described.phantoms.has(report.0))
+      }
+    }
   }
 
-  claim scorer.duplicates_among(references, [], phantoms, reports, distances)
+  claim every row, reference in references {
+    every column, report in reports {
+      if before.is_paired(reference.0, report.0)
+          and input.is_within(distances[row][column], before.limit) {
+        outcome.has_match(described.matches, reference.0, report.0)
+      }
+    }
+  }
+
+  claim before.allows_at_most(matching.size, references, reports, distances)
+  claim before.duplicates_among(references, [], described.phantoms, reports, distances)
     == frame.duplicates(matching, reports.size)
 
+  no_rival_has_more(before, references, reports, distances, frame, matching)
   prove every column in 0..reports.size {
     is_near_any(frame.options, column)
-      == any row in 0..distances.size { scorer.is_near(distances, row, column) }
+      == any row in 0..distances.size { before.is_near(distances, row, column) }
   }
 }

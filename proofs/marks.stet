@@ -86,7 +86,7 @@ proof fn objects_are_accounted_for<ReferenceId: Key + Copy + Owned, ReportId: Ke
 }
 
 // All that `add_marked_frame` claims about what is and isn't within the limit.
-proof fn distances_are_respected<ReferenceId: Key + Copy + Owned, ReportId: Key + Copy + Owned, Reference, Report>(
+proof fn step_respects_distances<ReferenceId: Key + Copy + Owned, ReportId: Key + Copy + Owned, Reference, Report>(
   step: Step<ReferenceId, ReportId>,
   before: Scorer<ReferenceId, ReportId>,
   references: [(ReferenceId, Reference)],
@@ -103,22 +103,9 @@ proof fn distances_are_respected<ReferenceId: Key + Copy + Owned, ReportId: Key 
   require outcome.lists_excuses(
     step.excused, reports.size, references, reports, step.marks, assigned,
   )
-  require frame.is_valid(), before.finds_pairings(frame, references, reports)
-  require is_measured(frame, distances, before.limit)
-  require problem.is_allowed(assigned, frame.options), problem.is_maximal(assigned, frame.options)
-  require frame.keeps(before.sequence.pairings, assigned),
-    frame.has_most_matches(before.sequence.pairings, assigned)
+  require before.has_assigned(references, reports, distances, frame, assigned)
 
-  claim every found in described.matches {
-    input.is_within(found.distance, before.limit) and any row, reference in references {
-      any column, report in reports {
-        found.reference == reference.0
-          and found.report == report.0
-          and identical(found.distance, distances[row][column])
-      }
-    }
-  }
-
+  claim have_distances(described.matches, references, reports, distances, before.limit)
   claim every excuse in step.excused {
     if excuse.reference is some(id) {
       any row, reference in references {
