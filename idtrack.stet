@@ -2,10 +2,13 @@
 //
 // A reference is where an object really was, and a report is where the tracker said that one was.
 // All the references or reports that have one id make up a track.
+//
+// This module deals in the caller's ids, and scoring/ does the work. AGENTS.md has a map of the
+// files, and says where each kind of proof goes.
 
 pub module
 
-part marked, proofs/ids, proofs/marks, proofs/steps
+part marked_frame, proofs/ids, proofs/marked_frame, proofs/steps
 
 import json { Json }
 import ./scoring/coverage

@@ -1,5 +1,6 @@
-// This file is only here for its proofs. Generic code is proved for the types and functions that
-// it's called with, and this makes those calls.
+// No program uses this file, which is here for two jobs. Generic code is only proved for the types
+// and functions that it's called with, so this makes those calls. And a claim about renaming
+// compares two runs, so it needs a function that makes both.
 import ./idtrack {
   Event, FrameResult, MarkedFrameResult, ReferenceRow, Scorer, Scores, Step, TrackPairing,
   is_measured,

@@ -1,4 +1,5 @@
-// Carries what's proved about track numbers over to the caller's ids.
+// The lemmas of `add_frame` and `record`. They carry what scoring/ proves about track numbers over
+// to the caller's ids.
 part of idtrack
 
 // Whether `after` has all of the ids of `before`, with the same track numbers.

@@ -1,4 +1,4 @@
-// Says exactly what a frame does to a scorer, so that proved.stet can compare two of them.
+// Says exactly what each call does to a scorer, so that proved.stet can compare two scorers.
 part of idtrack
 
 // Whether this is the frame that `peek_at_frame` makes of these objects, whatever its options.

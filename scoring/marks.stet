@@ -1,4 +1,5 @@
-// Decides which reports are excused, and cuts a frame down to the objects that are scored.
+// The rules for marks: which reports are excused, and how a frame is trimmed to the objects that
+// are scored. The public call that applies them is in marked_frame.stet.
 import ./frame { Frame }
 import ./matching { Matching }
 import ./problem { Option }

@@ -2,7 +2,9 @@
 import ./input
 import ./marks { Marks }
 import ./matching { Matching, paired_rows }
-import ./problem
+import ./problem { Option, cost_of }
+
+part proofs/outcome
 
 pub data Match<ReferenceId, ReportId> { reference: ReferenceId, report: ReportId, distance: F64 }
 
@@ -18,9 +20,9 @@ pub data FrameResult<ReferenceId, ReportId> {
 // none for an optional report that was assigned to nothing.
 pub data Excuse<ReferenceId, ReportId> { report: ReportId, reference: ReferenceId? }
 
-// The same for a frame with marks. The excused are in the order of the reports, and an ignored
-// reference is neither a match nor a miss. It's a type of its own because another field in
-// FrameResult would break the programs that take one apart.
+// What became of each object in a frame with marks. It's a FrameResult with the excused reports, in
+// the order that they were given. An ignored reference is neither a match nor a miss. It's a type
+// of its own because another field in FrameResult would break the programs that take one apart.
 pub data MarkedFrameResult<ReferenceId, ReportId> {
   matches: List<Match<ReferenceId, ReportId>>,
   misses: List<ReferenceId>,
@@ -31,7 +33,7 @@ pub data MarkedFrameResult<ReferenceId, ReportId> {
 pub fn describe<ReferenceId: Key + Copy + Owned, ReportId: Key + Copy + Owned, Reference, Report>(
   references: [(ReferenceId, Reference)],
   reports: [(ReportId, Report)],
-  options: [List<problem.Option>],
+  options: [List<Option>],
   matching: Matching,
 ) -> FrameResult<ReferenceId, ReportId> {
   require matching.column_of.size == references.size, matching.row_of.size == reports.size
@@ -104,7 +106,7 @@ pub fn describe<ReferenceId: Key + Copy + Owned, ReportId: Key + Copy + Owned, R
       outcome.matches.push(Match {
         reference: references[row].0,
         report: reports[column].0,
-        distance: problem.cost_of(options[row], column),
+        distance: cost_of(options[row], column),
       })
     } else {
       outcome.misses.push(references[row].0)
@@ -172,7 +174,7 @@ pub spec fn is_description<ReferenceId: Equal, ReportId: Equal, Reference, Repor
   frame: FrameResult<ReferenceId, ReportId>,
   references: [(ReferenceId, Reference)],
   reports: [(ReportId, Report)],
-  options: [List<problem.Option>],
+  options: [List<Option>],
   matching: Matching,
 ) -> Bool {
   matching.has_shape(references.size, reports.size)
@@ -313,49 +315,6 @@ pub spec fn unmatched_reports<ReferenceId: Equal, ReportId: Equal, Value>(
   reports.map(object => object.0).filter(id => not has_report(matches, id))
 }
 
-spec fn ids_without_partner<Id: Exact, Value: Exact>(
-  objects: [(Id, Value)],
-  partners: [Size?],
-) -> [Id] {
-  last = objects.last() else return []
-  before = ids_without_partner(objects[..objects.size - 1], partners)
-  if partners.get(objects.size - 1) is some(some(_)) { before } else { before + [last.0] }
-}
-
-proof fn misses_are_unmatched<ReferenceId: Equal, ReportId: Equal, Value>(
-  references: [(ReferenceId, Value)],
-  partners: [Size?],
-  matches: [Match<ReferenceId, ReportId>],
-) {
-  require references.size <= partners.size
-  require every row, reference in references {
-    has_reference(matches, reference.0) == (partners[row] is not none)
-  }
-
-  claim ids_without_partner(references, partners) == unmatched_references(references, matches)
-
-  if references.size > 0 {
-    misses_are_unmatched(references[..references.size - 1], partners, matches)
-  }
-}
-
-proof fn phantoms_are_unmatched<ReferenceId: Equal, ReportId: Equal, Value>(
-  reports: [(ReportId, Value)],
-  partners: [Size?],
-  matches: [Match<ReferenceId, ReportId>],
-) {
-  require reports.size <= partners.size
-  require every column, report in reports {
-    has_report(matches, report.0) == (partners[column] is not none)
-  }
-
-  claim ids_without_partner(reports, partners) == unmatched_reports(reports, matches)
-
-  if reports.size > 0 {
-    phantoms_are_unmatched(reports[..reports.size - 1], partners, matches)
-  }
-}
-
 // Whether no reference id and no reported id is in two of the matches.
 pub spec fn is_one_to_one<ReferenceId: Equal, ReportId: Equal>(
   matches: [Match<ReferenceId, ReportId>],
@@ -374,7 +333,7 @@ pub spec fn describes<ReferenceId: Equal, ReportId: Equal, Reference, Report>(
   row: Int,
   references: [(ReferenceId, Reference)],
   reports: [(ReportId, Report)],
-  options: [List<problem.Option>],
+  options: [List<Option>],
   matching: Matching,
 ) -> Bool {
   matching.column_of.get(row) is some(some(column))

@@ -1,4 +1,5 @@
-// Scores a frame in which some objects are marked as ones that nobody could follow.
+// The public call for a frame with marks, and its claims. scoring/marks.stet has the rules that it
+// applies, and proofs/marked_frame.stet has its lemmas.
 part of idtrack
 
 // Scores the next frame as `add_frame` does, but the references whose ids are in `ignored` needn't

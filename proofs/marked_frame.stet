@@ -1,4 +1,5 @@
-// Carries what's proved about the trimmed part of a marked frame over to the whole of it.
+// The lemmas of `add_marked_frame`. They carry what's proved about the trimmed frame that it
+// records over to the whole frame that it was given.
 part of idtrack
 
 spec fn are_picked<Id: Key + Copy + Owned, Value>(
