@@ -11,13 +11,13 @@ expect_plain_release() {
     || fail "$1 has to prove some of the package's claims. Has a pub function a \`proved require\`?"
 }
 
-# readme_block LANGUAGE N
-# Prints the inside of the README's Nth code block that has this language.
+# readme_block LANGUAGE
+# Prints the inside of the README's code block that has this language.
 readme_block() {
-  awk -v fence='```' -v language="$1" -v wanted="$2" '
+  awk -v fence='```' -v language="$1" '
     $0 == fence { inside = 0 }
     inside
-    $0 == fence language { inside = ++seen == wanted }' "$package/README.md"
+    $0 == fence language { inside = 1 }' "$package/README.md"
 }
 
 # Both kinds of id are whole numbers, and the values are points in a plane.
@@ -130,21 +130,90 @@ fn main() {
 }
 END
 
-# The README's examples print what the README shows.
-expect_plain_release readme "$(readme_block text 1)" <<END
-$(readme_block stet 1)
+# The README's example prints what the README shows.
+expect_plain_release readme "$(readme_block text)" <<END
+$(readme_block stet)
 END
 
-expect_plain_release readme_marks "$(readme_block text 2)" <<END
-$(readme_block stet 2)
+# A marked frame says what excused each report.
+expect_plain_release excuses '2 is excused by bo
+3 is excused as optional
+references 1, reports 1, phantoms 0
+ignored 1, excused 2' <<'END'
+import lab/idtrack { Scorer }
+
+fn apart(a: F64, b: F64) -> F64 { (a - b).abs() }
+
+fn main() {
+  var scorer = Scorer<Text, Int>.new(limit: 1.0)
+
+  // Bo is behind a tree, and report 3 is in a crowd.
+  frame = scorer.add_marked_frame(
+    [("ann", 0.0), ("bo", 5.0)],
+    [(1, 0.2), (2, 5.1), (3, 20.0)],
+    apart,
+    ignored: ["bo"],
+    optional: [3],
+  )
+
+  for excuse in frame.excused {
+    if excuse.reference is some(reference) {
+      Console.print("{excuse.report} is excused by {reference}")
+    } else {
+      Console.print("{excuse.report} is excused as optional")
+    }
+  }
+
+  scores = scorer.scores()
+  Console.print("references {scores.references}, reports {scores.reports}, phantoms {scores.phantoms}")
+  Console.print("ignored {scores.ignored}, excused {scores.excused}")
+}
 END
 
-expect_plain_release readme_rows "$(readme_block text 3)" <<END
-$(readme_block stet 3)
+# The rows and the grades are printed.
+expect_plain_release rows 'ann is mostly tracked, with matches in 3 of 3 frames
+  misses 0, switches 0, breaks 0
+bo is partly tracked, with matches in 2 of 3 frames
+  misses 1, switches 1, breaks 1
+cy is mostly lost, with matches in 0 of 3 frames
+  misses 3, switches 0, breaks 0
+MT 1, PT 1, ML 1' <<'END'
+import lab/idtrack { Scorer }
+
+fn apart(a: F64, b: F64) -> F64 { (a - b).abs() }
+
+fn main() {
+  var scorer = Scorer<Text, Int>.new(limit: 1.0)
+  herd: List<(Text, F64)> = [("ann", 0.0), ("bo", 5.0), ("cy", 9.0)]
+  scorer.add_frame(herd, [(1, 0.1), (2, 5.1)], apart)
+  scorer.add_frame(herd, [(1, 0.2)], apart)
+  scorer.add_frame(herd, [(1, 0.1), (3, 4.9)], apart)
+
+  for row in scorer.rows() {
+    Console.print("{row.reference} is {row.grade}, with matches in {row.matches} of {row.frames} frames")
+    Console.print("  misses {row.misses}, switches {row.switches}, breaks {row.breaks}")
+  }
+
+  scores = scorer.scores()
+  Console.print("MT {scores.mostly_tracked}, PT {scores.partly_tracked}, ML {scores.mostly_lost}")
+}
 END
 
-expect_plain_release readme_json "$(readme_block text 4)" <<END
-$(readme_block stet 4)
+# A short record is written as JSON.
+expect_plain_release short_json '{"rows":[{"reference":"ann","frames":2,"matches":2,"misses":0,"switches":1,"breaks":0,"grade":"mostly_tracked"}],"timeline":[{"first_frame":1,"last_frame":1,"kind":{"switch":["ann",1,2]}}]}' <<'END'
+import json { Json }
+import lab/idtrack { Event, ReferenceRow, Scorer }
+
+data Findings is Json { rows: List<ReferenceRow<Text>>, timeline: List<Event<Text, Int>> }
+
+fn apart(a: F64, b: F64) -> F64 { (a - b).abs() }
+
+fn main() {
+  var scorer = Scorer<Text, Int>.new(limit: 1.0)
+  scorer.add_frame([("ann", 0.0)], [(1, 0.1)], apart)
+  scorer.add_frame([("ann", 0.0)], [(2, 0.1)], apart)
+  Console.print(json.encode(Findings { rows: scorer.rows(), timeline: scorer.timeline() }))
+}
 END
 
 # A program from before there were marks takes a frame's result apart.
