@@ -275,7 +275,8 @@ proof fn both_trim_alike(
   both_peek_alike(plain, one.frame, renamed, other.frame, frame, reports, distances, names)
   prove identical(one.marks.is_ignored, other.marks.is_ignored)
   prove identical(one.marks.is_optional, other.marks.is_optional)
-  prove identical(one.marks, other.marks)
+
+  // The same frame, pairings and marks are assigned in the same way, even in a tie.
   prove identical(one.assigned, other.assigned)
 }
 

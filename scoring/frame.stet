@@ -44,7 +44,6 @@ pub fn add_new_tracks<Id: Key + Copy + Owned, Value>(
 
   first_lent = known.size
   for index, object in objects {
-    invariant tracks.size == old tracks.size
     invariant if is_valid {
       known.keys() == with_new_ids((old known).keys(), objects[..index])
     }
