@@ -29,6 +29,9 @@ pub fn solve(options: [List<Option>], columns: Size, goal: Goal) -> Matching {
   claim is_allowed(result, options)
   claim if goal is :most_pairs { is_maximal(result, options) and is_largest(result, options) }
 
+  // In most frames every object has kept its pairing, and there's nothing to solve.
+  if options.all(nearby => nearby.is_empty()) { return Matching.new(options.size, columns) }
+
   var arithmetic = Arithmetic.new(largest_cost(options), :plain)
   loop {
     attempt = search.solve_once(options, columns, goal, arithmetic)
